@@ -1,0 +1,38 @@
+// Dots lie on a fine grid of whole numbers, so that their sums are exact however often they move.
+import json { Json }
+
+// Up to these limits, every product that the five figures need fits in an i128.
+pub const max_coordinate = 999_999_999_999
+pub const max_dots = 2_000
+
+// A move takes three dots.
+pub const min_dots = 3
+
+pub type Coordinate = Int where -max_coordinate <= it <= max_coordinate
+pub data Dot is Json { x: Coordinate, y: Coordinate }
+
+pub type Places = Int where 0 <= it <= 12
+pub type Step = Int where 1 <= it <= 1_000_000_000_000
+
+// How one axis is written. Its figures show `places` decimals, and their last digit is worth `step`
+// grid lines, which is a power of ten. With 2 places and a step of 1,000, 5426310 means 54.2631.
+pub data Scale is Json { places: Places, step: Step }
+pub data Scales is Json { x: Scale, y: Scale }
+
+pub fn Scale.coordinate_text(self, coordinate: Coordinate) -> Text {
+  decimal_text(coordinate, @places + @step.ilog10())
+}
+
+// Writes a count of hundredths, or of any other decimal place, as a number.
+pub fn decimal_text(units: Int, places: Int) -> Text {
+  if places == 0 { return "{units}" }
+  digits = units.abs().zero_pad(places + 1)
+  point = digits.size - places
+  "{if units < 0 { "-" } else { "" }}{digits[..point]}.{digits[point..]}"
+}
+
+expect decimal_text(5426, 2) == "54.26"
+expect decimal_text(-64, 3) == "-0.064"
+expect decimal_text(0, 2) == "0.00"
+expect decimal_text(-1200, 0) == "-1200"
+expect Scale { places: 2, step: 1_000 }.coordinate_text(5_426_310) == "54.26310"

@@ -1,0 +1,117 @@
+// The five summary figures, rounded exactly to the digits that the page shows.
+import ./dots { Dot, Scales, Step, decimal_text }
+import ./roots { is_nearest_root, nearest_root }
+
+// Each figure counts its last displayed digit, so a mean of 54.26 is 5426. A spread is a sample
+// standard deviation, and the correlation is Pearson's, in thousandths.
+pub data Figures { mean_x: Int, mean_y: Int, spread_x: Int, spread_y: Int, correlation: Int }
+
+// The sums from which the figures follow.
+pub data Totals {
+  count: Int = 0,
+  x: i128 = 0,
+  y: i128 = 0,
+  xx: i128 = 0,
+  yy: i128 = 0,
+  xy: i128 = 0,
+}
+
+pub spec fn adds_up(totals: Totals, dots: [Dot]) -> Bool {
+  totals.count == dots.size
+    and totals.x == dots.sum(dot => dot.x)
+    and totals.y == dots.sum(dot => dot.y)
+    and totals.xx == dots.sum(dot => dot.x * dot.x)
+    and totals.yy == dots.sum(dot => dot.y * dot.y)
+    and totals.xy == dots.sum(dot => dot.x * dot.y)
+}
+
+// The textbook's formulas, multiplied out: each figure is within half a digit of its true value.
+pub spec fn describes(figures: Figures, totals: Totals, scales: Scales) -> Bool {
+  n = totals.count
+  (step_x, step_y) = (scales.x.step, scales.y.step)
+  xx = n * totals.xx - totals.x * totals.x
+  yy = n * totals.yy - totals.y * totals.y
+  xy = n * totals.xy - totals.x * totals.y
+  strength = if xy < 0 { -figures.correlation } else { figures.correlation }
+
+  is_nearest(figures.mean_x, totals.x, n * step_x)
+    and is_nearest(figures.mean_y, totals.y, n * step_y)
+    and is_nearest_root(figures.spread_x, xx, n * (n - 1) * step_x * step_x)
+    and is_nearest_root(figures.spread_y, yy, n * (n - 1) * step_y * step_y)
+    and is_nearest_root(strength, 1_000_000 * xy * xy, xx * yy)
+}
+
+spec fn is_nearest(whole: Int, top: Int, bottom: Int) -> Bool {
+  -bottom <= 2 * (whole * bottom - top) <= bottom
+}
+
+pub fn Totals.of(dots: [Dot]) -> Totals {
+  claim adds_up(result, dots)
+
+  var totals = Totals { count: dots.size }
+  for dot in dots { totals.swap(Dot { x: 0, y: 0 }, dot) }
+
+  totals
+}
+
+pub fn Totals.swap(edit self, gone: Dot, added: Dot) {
+  @x += added.x - gone.x
+  @y += added.y - gone.y
+  @xx += i128(added.x) * added.x - i128(gone.x) * gone.x
+  @yy += i128(added.y) * added.y - i128(gone.y) * gone.y
+  @xy += i128(added.x) * added.y - i128(gone.x) * gone.y
+}
+
+// Returns none if either column has one value throughout, since there's then no correlation.
+pub fn Totals.figures(self, scales: Scales) -> Figures? {
+  claim if result is some(figures) { describes(figures, self, scales) }
+  claim (result is none) == (@count < 2 or @count * @xx <= @x * @x or @count * @yy <= @y * @y)
+
+  // These are the sums of squares and products about the means, times the number of dots.
+  xx = @xx * @count - @x * @x
+  yy = @yy * @count - @y * @y
+  xy = @xy * @count - @x * @y
+  if @count < 2 or xx <= 0 or yy <= 0 { return none }
+  Figures {
+    mean_x: mean(@x, @count, scales.x.step),
+    mean_y: mean(@y, @count, scales.y.step),
+    spread_x: spread(xx, @count, scales.x.step),
+    spread_y: spread(yy, @count, scales.y.step),
+    correlation: if xy < 0 { -strength(-xy, xx, yy) } else { strength(xy, xx, yy) },
+  }
+}
+
+fn mean(sum: i128, count: Int, step: Step) -> Int {
+  require count >= 1
+  claim is_nearest(result, sum, count * step)
+
+  Int(sum.div_round(i128(count) * step, :half_up) else panic("the divisor is positive"))
+}
+
+fn spread(squares: i128, count: Int, step: Step) -> Int {
+  require squares >= 0, count >= 2
+  claim is_nearest_root(result, squares, count * (count - 1) * step * step)
+
+  nearest_root(4 * squares, i128(count) * (count - 1) * step * step)
+}
+
+// The size of the correlation, in thousandths.
+fn strength(xy: i128, xx: i128, yy: i128) -> Int {
+  require xy >= 0, xx >= 1, yy >= 1
+  claim is_nearest_root(result, 1_000_000 * xy * xy, xx * yy)
+
+  // The square of xy may not fit in an i128, so this divides by one factor at a time.
+  partly_divided = (4_000_000 * xy).mul_div(xy, xx, :floor) else panic("xy² is at most xx · yy")
+  nearest_root(partly_divided, yy)
+}
+
+// The figures as they're displayed, in the order in which they're declared.
+pub fn Figures.texts(self, scales: Scales) -> List<Text> {
+  [
+    decimal_text(@mean_x, scales.x.places),
+    decimal_text(@mean_y, scales.y.places),
+    decimal_text(@spread_x, scales.x.places),
+    decimal_text(@spread_y, scales.y.places),
+    decimal_text(@correlation, 3),
+  ]
+}

@@ -1,0 +1,33 @@
+// Square roots of whole numbers, worked out exactly.
+
+// The whole number nearest to the square root of `top / bottom`. A half rounds up.
+pub spec fn is_nearest_root(root: Int, top: Int, bottom: Int) -> Bool {
+  root >= 0
+    and (root == 0 or (2 * root - 1) * (2 * root - 1) * bottom <= 4 * top)
+    and 4 * top < (2 * root + 1) * (2 * root + 1) * bottom
+}
+
+// Rounds the square root of a quarter of `quadrupled / bottom`. Taking four times the numerator
+// lets a caller round that down first, without moving the answer.
+pub fn nearest_root(quadrupled: i128, bottom: i128) -> Int {
+  require quadrupled >= 0, bottom >= 1
+  claim result >= 0
+  claim result == 0 or (2 * result - 1) * (2 * result - 1) * bottom <= quadrupled
+  claim quadrupled < (2 * result + 1) * (2 * result + 1) * bottom
+
+  Int((floor_root(quadrupled / bottom) + 1) / 2)
+}
+
+fn floor_root(number: i128) -> i128 {
+  require number >= 0
+  claim result >= 0, result * result <= number < (result + 1) * (result + 1)
+
+  if number <= Int.max_value() { return Int(number).isqrt() }
+  higher = 2 * floor_root(number / 4) + 1
+  if higher * higher <= number { higher } else { higher - 1 }
+}
+
+expect nearest_root(4 * 624, 100) == 2
+expect nearest_root(4 * 625, 100) == 3
+expect floor_root(i128(5_000_000_000) * 5_000_000_000) == 5_000_000_000
+expect floor_root(i128(5_000_000_000) * 5_000_000_000 - 1) == 4_999_999_999
