@@ -1,0 +1,89 @@
+// A cloud is a set of dots whose number and figures can't change. Its fields can only be written
+// here, so every move that the page makes has to get past `try_move`.
+import ./dots { Dot, Scales, max_dots, min_dots }
+import ./figures { Figures, Totals, adds_up, describes }
+
+pub type Cloud {
+  pub readonly dots: List<Dot>,
+  pub readonly scales: Scales,
+  pub readonly figures: Figures,
+  totals: Totals,
+}
+  claim min_dots <= @dots.size <= max_dots
+  // The figures are those of the dots where they are now.
+  claim adds_up(@totals, @dots)
+  claim @totals.figures(@scales) == @figures
+  claim describes(@figures, @totals, @scales)
+  claim every method { are_alike(old self, self) }
+
+// Whether two clouds have as many dots, and display the same five figures.
+pub fn are_alike(one: Cloud, other: Cloud) -> Bool {
+  one.dots.size == other.dots.size and one.scales == other.scales and one.figures == other.figures
+}
+
+// Returns none if there are too few dots or too many, or they have no correlation.
+pub fn Cloud.of(dots: [Dot], scales: Scales) -> Cloud? {
+  claim if result is some(cloud) { cloud.dots == dots and cloud.scales == scales }
+
+  if not (min_dots <= dots.size <= max_dots) { return none }
+  totals = Totals.of(dots)
+  Cloud { dots, scales, figures: try totals.figures(scales), totals }
+}
+
+// Makes a cloud of other dots, if there are as many of them and they have the same figures.
+pub fn Cloud.rearranged(self, dots: [Dot]) -> Cloud? {
+  claim if result is some(cloud) { cloud.dots == dots and are_alike(cloud, self) }
+
+  other = try Cloud.of(dots, @scales)
+  if are_alike(other, self) { other } else { none }
+}
+
+pub data Shift { index: Size, to: Dot }
+
+// Three dots move together, so that each can make up for the others.
+pub data Move { first: Shift, second: Shift, third: Shift }
+  where first.index != second.index and second.index != third.index and first.index != third.index
+
+spec fn after_move(dot: Dot, index: Int, move: Move) -> Dot {
+  if index == move.first.index { return move.first.to }
+  if index == move.second.index { return move.second.to }
+  if index == move.third.index { move.third.to } else { dot }
+}
+
+// Makes the move only if all five figures would still match to the displayed digits.
+pub fn Cloud.try_move(edit self, move: Move) -> Bool {
+  require max(move.first.index, max(move.second.index, move.third.index)) < @dots.size
+  claim if result {
+    every i, dot in old @dots { @dots[i] == after_move(dot, i, move) }
+  }
+
+  claim if not result { identical(self, old self) }
+
+  var totals = @totals
+  totals.swap(@dots[move.first.index], move.first.to)
+  totals.swap(@dots[move.second.index], move.second.to)
+  totals.swap(@dots[move.third.index], move.third.to)
+  if totals.figures(@scales) != @figures { return false }
+
+  place(edit @dots, move.first)
+  place(edit @dots, move.second)
+  place(edit @dots, move.third)
+  @totals = totals
+  true
+}
+
+fn place(edit dots: List<Dot>, shift: Shift) {
+  require shift.index < dots.size
+  spec gone = old dots[shift.index]
+  spec to = shift.to
+  claim dots.sum(dot => dot.x) == (old dots).sum(dot => dot.x) + to.x - gone.x
+  claim dots.sum(dot => dot.y) == (old dots).sum(dot => dot.y) + to.y - gone.y
+  claim dots.sum(dot => dot.x * dot.x)
+    == (old dots).sum(dot => dot.x * dot.x) + to.x * to.x - gone.x * gone.x
+  claim dots.sum(dot => dot.y * dot.y)
+    == (old dots).sum(dot => dot.y * dot.y) + to.y * to.y - gone.y * gone.y
+  claim dots.sum(dot => dot.x * dot.y)
+    == (old dots).sum(dot => dot.x * dot.y) + to.x * to.y - gone.x * gone.y
+
+  dots[shift.index] = shift.to
+}
