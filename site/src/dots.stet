@@ -19,8 +19,11 @@ pub type Step = Int where 1 <= it <= 1_000_000_000_000
 pub data Scale is Json { places: Places, step: Step }
 pub data Scales is Json { x: Scale, y: Scale }
 
+// How many decimals a dot has on this axis.
+pub fn Scale.decimals(self) -> Int { @places + @step.ilog10() }
+
 pub fn Scale.coordinate_text(self, coordinate: Coordinate) -> Text {
-  decimal_text(coordinate, @places + @step.ilog10())
+  decimal_text(coordinate, @decimals())
 }
 
 // Writes a count of hundredths, or of any other decimal place, as a number.

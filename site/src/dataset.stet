@@ -1,0 +1,14 @@
+import json { Json }
+import ./cloud { Cloud }
+import ./dots { Dot, Scales }
+
+// Pairs of numbers as they were given, before any coaxing.
+pub data Dataset is Json { x_name: Text, y_name: Text, scales: Scales, dots: List<Dot> }
+
+pub fn Dataset.title(self) -> Text { "{@y_name} by {@x_name}" }
+
+// Returns none unless the dots can be plotted, which takes a spread that shows on each axis.
+pub fn Dataset.cloud(self) -> Cloud? {
+  cloud = try Cloud.of(@dots, @scales)
+  if cloud.figures.spread_x > 0 and cloud.figures.spread_y > 0 { cloud } else { none }
+}

@@ -1,0 +1,130 @@
+// Reads pairs of numbers as people paste them, from a spreadsheet, a CSV file or a textbook.
+import unicode
+import ./dataset { Dataset }
+import ./dots { Coordinate, Dot, Places, Scale, Scales, max_coordinate, max_dots, min_dots }
+
+pub type Problem =
+  | not_a_pair(line_number: Int)
+  | not_a_number(line_number: Int, cell: Text)
+  | too_large(line_number: Int)
+  | too_few(Int)
+  | too_many(Int)
+  | no_spread
+
+pub fn Problem.message(self) -> Text {
+  match self {
+    :not_a_pair(line) => "Line {line} should have just two numbers, like 3.5, 72."
+    :not_a_number(line, cell) => "On line {line}, “{cell}” isn’t a number."
+    :too_large(line) => "Line {line} has a number of a trillion or more. Try larger units."
+    :too_few(count) => "It takes at least {min_dots} pairs, and this has {count}."
+    :too_many(count) =>
+      "There’s room for {max_dots.with_commas()} pairs, and this has {count.with_commas()}."
+    :no_spread => "Both columns have to vary, or there’s no correlation to hold still."
+  }
+}
+
+const max_quoted_bytes = 40
+
+type Row { line_number: Int, cells: List<Text> }
+
+pub fn read_pairs(text: Str) -> Dataset fails Problem {
+  var rows = split_rows(text)
+  (x_name, y_name) = take_heading(edit rows) else ("x", "y")
+  has_decimal_commas = text.has(';') or rows.any(row => row.cells.any(has_decimal_comma))
+
+  var xs = List<F64>(), ys = List<F64>()
+  for row in rows {
+    [x, y] = row.cells else fail Problem.not_a_pair(row.line_number)
+    xs.push(read_number(x, row.line_number, has_decimal_commas))
+    ys.push(read_number(y, row.line_number, has_decimal_commas))
+  }
+
+  if rows.size < min_dots { fail Problem.too_few(rows.size) }
+  if rows.size > max_dots { fail Problem.too_many(rows.size) }
+  scales = Scales { x: scale_for(xs), y: scale_for(ys) }
+  dots =
+    List.filled_by(xs.size, i => Dot { x: on_grid(xs[i], scales.x), y: on_grid(ys[i], scales.y) })
+  dataset = Dataset { x_name, y_name, scales, dots }
+  if dataset.cloud() is none { fail Problem.no_spread }
+  dataset
+}
+
+fn split_rows(text: Str) -> List<Row> {
+  var rows = List<Row>()
+  for index, line in text.lines() {
+    cells = split_cells(unicode.trim(line))
+    if cells.any(cell => not cell.is_empty()) { rows.push(Row { line_number: index + 1, cells }) }
+  }
+
+  rows
+}
+
+fn split_cells(line: Str) -> List<Text> {
+  bare = line.strip_prefix("(")?.strip_suffix(")") else line
+  separator = "\t;,".bytes.first_where(byte => bare.has(byte))
+    else return bare.words().list().map(word => "{word}")
+  bare.split_text("{Char(separator)}").list().map(cell => unicode.trim(cell).replace("\"", ""))
+}
+
+// The first row names the columns if neither of its cells could be a number.
+fn take_heading(edit rows: List<Row>) -> (Text, Text)? {
+  [x, y] = (try rows.first()).cells else return none
+  if [x, y].any(cell => cell.is_empty() or parse_number(cell, false) is not none) { return none }
+  names: (Text, Text) = (x.first_bytes(max_quoted_bytes), y.first_bytes(max_quoted_bytes))
+  _ = rows.remove(0)
+  names
+}
+
+// Whether a cell has a comma that can't be marking thousands, as in 3,5 or 0,125.
+fn has_decimal_comma(cell: Str) -> Bool {
+  (whole, some(rest)) = cell.cut('.').0.cut(',') else return cell.has(',')
+  leading = (parse_number(whole, false) else 0.0).abs()
+  not (1.0 <= leading <= 999.0) or rest.split(',').any(group => group.size != 3)
+}
+
+fn parse_number(cell: Str, has_decimal_commas: Bool) -> F64? {
+  plain = cell.replace("−", "-").replace(",", if has_decimal_commas { "." } else { "" })
+  number = try plain.to_float()
+  if number.is_nan() { none } else { number }
+}
+
+fn read_number(cell: Str, line_number: Int, has_decimal_commas: Bool) -> F64 fails Problem {
+  if cell.is_empty() { fail Problem.not_a_pair(line_number) }
+  number = parse_number(cell, has_decimal_commas)
+    else fail Problem.not_a_number(line_number, cell.first_bytes(max_quoted_bytes))
+  if number.abs() > F64(max_coordinate) { fail Problem.too_large(line_number) }
+  number
+}
+
+// The grid keeps every decimal that was given, and three more than the figures show so that the
+// dots have room to move. It has fewer only if twelve digits wouldn't hold the largest number.
+fn scale_for(numbers: [F64]) -> Scale {
+  largest = numbers.map(number => number.abs()).max() else 0.0
+  var room = 12
+  while shifted(largest, room) > F64(max_coordinate) { room -= 1 }
+
+  places = min(places_for(spread_of(numbers)), room)
+  var decimals = min(places + 3, room)
+  while decimals < room and numbers.any(number => number.round_to(decimals) != number) {
+    decimals += 1
+  }
+
+  Scale { places, step: 10.pow(decimals - places) }
+}
+
+// Figures have two decimals, none if the spread is in the thousands, and for a spread below one,
+// enough to show three of its digits.
+fn places_for(spread: F64) -> Places {
+  if spread >= 1000.0 { 0 } else { (2.0 - spread.log10().floor()).to_int_clamped(2, 12) }
+}
+
+fn spread_of(numbers: [F64]) -> F64 {
+  mean = numbers.sum() / F64(numbers.size)
+  (numbers.sum(number => (number - mean).powi(2)) / F64(numbers.size - 1)).sqrt()
+}
+
+fn shifted(number: F64, decimals: Int) -> F64 { (number * 10.0.powi(decimals)).round() }
+
+fn on_grid(number: F64, scale: Scale) -> Coordinate {
+  shifted(number, scale.decimals()).to_int() else panic("the scale was chosen to fit")
+}

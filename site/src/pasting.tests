@@ -1,0 +1,76 @@
+fn pairs(text: Str) -> List<Text> fails Problem {
+  dataset = read_pairs(text)
+  dataset.dots.map(dot => {
+    "{dataset.scales.x.coordinate_text(dot.x)} {dataset.scales.y.coordinate_text(dot.y)}"
+  })
+}
+
+fn figures(text: Str) -> List<Text>? fails Problem {
+  cloud = try read_pairs(text).cloud()
+  cloud.figures.texts(cloud.scales)
+}
+
+test "pairs may be written in any of the usual ways" {
+  text = each(
+    "1,2\n3.5,-4\n7,9",
+    "1\t2\r\n3.5\t-4\r\n7\t9\r\n",
+    "  1   2\n\n3.5 −4\n+7 9e0",
+    "1;2\n3,5;-4\n7;9",
+    "1\t2\n3,5\t-4\n7\t9",
+    "(1, 2)\n(3.5, -4)\n(7, 9)",
+    "\"1\",\"2\"\n3.5,-4\n7,9\n,",
+  )
+  expect pairs(text) == ["1.00000 2.00000", "3.50000 -4.00000", "7.00000 9.00000"]
+}
+
+test "a first row of words names the columns" {
+  expect read_pairs("Age, 2nd test (%)\n1,2\n3,4\n7,9").title() == "2nd test (%) by Age"
+  expect read_pairs("1,2\n3,4\n7,9").title() == "y by x"
+}
+
+test "commas mark thousands unless one of them can't" {
+  expect pairs("1,200\t1\n15,000\t2\n1,000,000\t5")[0] == "1200.000 1.00000"
+  expect pairs("1,200\t1\n15,000\t2\n0,125\t5")[0] == "1.20000 1.00000"
+}
+
+test "the figures have digits to suit the size of the spread" {
+  expect figures("0.001 10000\n0.002 30000\n0.003 20000")
+    == ["0.00200", "20000", "0.00100", "10000", "0.500"]
+}
+
+test "long decimals are kept, up to twelve digits" {
+  expect pairs("1.23456789 0.333333333333333\n5 20\n9 7")[0] == "1.23456789 0.3333333333"
+}
+
+test "each mistake is reported with its line" {
+  expect read_pairs("") fails Problem.too_few(0)
+  expect read_pairs("x,y\n1,2\n3,4") fails Problem.too_few(2)
+  expect read_pairs("1,2\n\n3\n5,6") fails Problem.not_a_pair(3)
+  expect read_pairs("1,2\n3,\n5,6") fails Problem.not_a_pair(2)
+  expect read_pairs("1,2,3\n4,5,6") fails Problem.not_a_pair(1)
+  expect read_pairs("1,2o\n3,4\n5,6\n7,9") fails Problem.not_a_number(1, "2o")
+  expect read_pairs("1,2\nNaN,4\n5,6") fails Problem.not_a_number(2, "NaN")
+  expect read_pairs("1,2\n3,4\n5,-1e12") fails Problem.too_large(3)
+  expect read_pairs("1,2\n1,4\n1,6") fails Problem.no_spread
+  expect read_pairs("1,2\n3,5\n".repeat(1_000) + "4,4") fails Problem.too_many(2_001)
+  expect read_pairs("1,2\n3,5\n".repeat(1_000)).dots.size == 2_000
+}
+
+test "numbers of any size are read or refused, without a panic" (numbers: List<(F64, F64)>) {
+  dataset = read_pairs(numbers.map(((x, y)) => "{x}\t{y}").join("\n")) catch _ { return }
+  expect dataset.cloud() is not none
+}
+
+test "any text is read or refused, without a panic" (text: Text) {
+  _ = read_pairs("{text}\n1,2\n{text},4\n5,7") catch _ { return }
+}
+
+test "the dots are the numbers that were given" (thousandths: List<(i32, i32)>) {
+  given = [(0.0, 0.0), (1.0, 1.0), (2.0, 0.0)]
+    + thousandths.map(((x, y)) => (F64(x) / 1000.0, F64(y) / 1000.0))
+  found = pairs(given.map(((x, y)) => "{x} {y}").join("\n"))
+  expect found.size == given.size
+  for i, (x, y) in given {
+    expect found[i].words().list().map(word => word.to_float()) == [some(x), some(y)]
+  }
+}
