@@ -1,0 +1,64 @@
+// The scatterplot, with the five figures above it.
+import browser
+import ./painter { Painter }
+import ./plane { Plane, points_of, reach_for }
+import ./studio
+
+const figure_names: List<Text> = [
+  "Mean of x", "Mean of y", "Spread of x", "Spread of y", "Correlation",
+]
+
+live plane = Plane.of(studio.cloud)
+live points = points_of(studio.cloud)
+live reach = reach_for(@points)
+
+fn paint(canvas: HTMLCanvasElement) {
+  painter = Painter.wiping(canvas, @reach) else return
+  painter.grid(@plane)
+  painter.summary(@plane.correlation)
+  painter.dots(@points)
+}
+
+// How far along the plot a position is, from its left or its bottom.
+fn percent_along(position: F64) -> F64 { 50.0 + 50.0 * position / @reach }
+
+pub view Plot() {
+  task repaint {
+    restart on @points
+
+    await next_draw()
+    paint(document.element("canvas#plot"))
+  }
+
+  <section class="plot" aria-label="Plot">
+    <dl class="figures">
+      for i, text in studio.cloud.figures.texts(studio.cloud.scales) key i {
+        <div><dt>{figure_names[i]}</dt><dd>{text}</dd></div>
+      }
+    </dl>
+    <div class="sea">
+      <canvas
+        id="plot"
+        width="1200"
+        height="1200"
+        role="img"
+        aria-label="A scatterplot of {@points.size} dots"
+      ></canvas>
+      <AxisLabels/>
+    </div>
+  </section>
+}
+
+view AxisLabels() {
+  <div class="labels" aria-hidden="true">
+    for tick in @plane.x.ticks(@reach) {
+      <span class="x-tick" style.left="{percent_along(tick.position)}%">{tick.label}</span>
+    }
+    for tick in @plane.y.ticks(@reach) {
+      <span class="y-tick" style.bottom="{percent_along(tick.position)}%">{tick.label}</span>
+    }
+    <span class="x-name">"{studio.dataset.x_name} →"</span>
+    <span class="y-name">"↑ {studio.dataset.y_name}"</span>
+    <span class="dot-count">"{@points.size.with_commas()} dots"</span>
+  </div>
+}
