@@ -2,7 +2,7 @@
 // and y points up. They follow from the figures, so every arrangement of a cloud shares them.
 import vectors { Vec2, vec2 }
 import ./cloud { Cloud }
-import ./dots { Dot, Scale, decimal_text }
+import ./dots { Coordinate, Dot, Scale, decimal_text }
 
 pub type Point = Vec2<F64>
 
@@ -19,6 +19,16 @@ pub fn Plane.of(cloud: Cloud) -> Plane {
 }
 
 pub fn Plane.point(self, dot: Dot) -> Point { vec2(@x.position(dot.x), @y.position(dot.y)) }
+
+// The nearest dot on the grid, or none if the point is beyond its edge.
+pub fn Plane.dot(self, point: Point) -> Dot? {
+  Dot { x: try @x.coordinate(point.x), y: try @y.coordinate(point.y) }
+}
+
+fn Axis.coordinate(self, position: F64) -> Coordinate? {
+  exact = (F64(@mean) + position * F64(@spread)) * F64(@scale.step)
+  Coordinate.of(try exact.round().to_int())
+}
 
 fn Axis.position(self, coordinate: Int) -> F64 {
   (F64(coordinate) / F64(@scale.step) - F64(@mean)) / F64(@spread)
