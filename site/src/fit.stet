@@ -1,0 +1,62 @@
+// Judges how well dots fit a doodle. It goes only by where they are, and not by where they were
+// meant to go.
+import json { Json }
+import ./doodle { Doodle }
+import ./plane { Point }
+
+// In spreads, how near to a line a dot has to be to count as on it, and how far from itself it
+// covers one.
+pub const on_line_distance = 0.06
+const covering_distance = 0.12
+
+type Percent = Int where 0 <= it <= 100
+
+// Both measures are needed. A few dots can all be on the lines and show nothing, and a blob can
+// cover every line and show nothing either.
+pub data Fit is Json { dot_count: u16, dots_on_lines: u16, percent_covered: Percent }
+
+pub table Verdict | title: Str {
+  good            | "Good fit"
+  rough           | "Rough fit"
+  poor            | "Poor fit"
+}
+
+pub fn Fit.of(points: [Point], doodle: Doodle) -> Fit {
+  covered = doodle.even_spots(400).count(spot => {
+    points.any(point => (point - spot).length() <= covering_distance)
+  })
+
+  Fit {
+    dot_count: u16(points.size),
+    dots_on_lines: u16(doodle.touches(points, on_line_distance).count(is_on => is_on)),
+    percent_covered: covered / 4,
+  }
+}
+
+const good_percent = 90
+const rough_percent = 70
+
+pub fn Fit.verdict(self) -> Verdict {
+  claim (result == :good) == (10 * @dots_on_lines >= 9 * @dot_count and @percent_covered >= 90)
+  claim (result == :poor) == (10 * @dots_on_lines < 7 * @dot_count or @percent_covered < 70)
+
+  if @reaches(good_percent) { :good } else if @reaches(rough_percent) { :rough } else { :poor }
+}
+
+// Taking dots off the lines, or leaving more of the lines bare, never earns a kinder verdict.
+pub proof fn worse_is_never_praised(fit: Fit, worse: Fit) {
+  require worse.dot_count == fit.dot_count
+  require worse.dots_on_lines <= fit.dots_on_lines, worse.percent_covered <= fit.percent_covered
+  claim Int(worse.verdict()) >= Int(fit.verdict())
+}
+
+fn Fit.reaches(self, percent: Percent) -> Bool {
+  @has_on_lines(percent) and @percent_covered >= percent
+}
+
+fn Fit.has_on_lines(self, percent: Percent) -> Bool {
+  100 * Int(@dots_on_lines) >= percent * Int(@dot_count)
+}
+
+// Whether too many dots are off the lines for the fit to be good.
+pub fn Fit.has_strays(self) -> Bool { not @has_on_lines(good_percent) }
