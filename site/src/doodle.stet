@@ -20,6 +20,15 @@ pub fn Doodle.map(self, change: fn(Point) -> Point) -> Doodle {
   Doodle { strokes: @strokes.map(stroke => stroke.map(point => change(point))) }
 }
 
+// The doodle that's a `share` of the way to a reshaped copy of this one.
+pub fn Doodle.mix(self, reshaped: Doodle, share: F64) -> Doodle {
+  strokes = List.filled_by(@strokes.size, i => {
+    List.filled_by(@strokes[i].size, j => @strokes[i][j].mix(reshaped.strokes[i][j], share))
+  })
+
+  Doodle { strokes }
+}
+
 type Segment { from: Point, to: Point }
 
 fn Segment.length(self) -> F64 { (@to - @from).length() }

@@ -1,0 +1,68 @@
+import vectors { vec2 }
+import ./fit { Fit }
+import ./helpers { cloud_of, sample_cloud }
+import ./stencils { Stencil }
+
+fn coax_to_the_end(edit stage: Stage, drawn: Doodle, may_lean: Bool = true) -> Fit {
+  stage.coax(drawn, may_lean)
+  for _ in 0..300 {
+    if stage.advance(0.05) is some(doodle) { return Fit.of(points_of(stage.cloud), doodle) }
+  }
+
+  panic("coaxing takes under 15 seconds")
+}
+
+test "every stencil is a good fit for every large sample" {
+  var stage = Stage(sample_cloud(each(0..3)))
+  for stencil in Stencil.all {
+    expect coax_to_the_end(edit stage, stencil.doodle()).verdict() == :good
+  }
+}
+
+test "an upright target can't have a strong correlation, and its fit says so" {
+  var stage = Stage(sample_cloud(2))
+  fit = coax_to_the_end(edit stage, Stencil.target.doodle(), may_lean: false)
+  expect fit.verdict() == :poor and fit.has_strays()
+}
+
+test "dots that have to stay in a line aren't said to fit any stencil" (stencil: Stencil) {
+  var stage = Stage(cloud_of(List.filled_by(150, i => "{i},{2 * i}").join("\n")))
+  expect coax_to_the_end(edit stage, stencil.doodle()).verdict() == :poor
+}
+
+test "the doodle moves first, and the dots wait for it" {
+  var stage = Stage(sample_cloud(0))
+  drawn = Stencil.star.doodle()
+  stage.coax(drawn, true)
+  expect stage.doodle() == drawn
+  _ = stage.advance(1.0)
+  expect stage.doodle() != drawn and stage.cloud == stage.original
+}
+
+test "a morph keeps the figures in every frame, and ends on its target without a jump" {
+  var stage = Stage(sample_cloud(each(0, 3)))
+  _ = coax_to_the_end(edit stage, Stencil.star.doodle())
+  original = copy stage.original
+  stage.morph_to(original)
+  var last_points = points_of(stage.cloud)
+  while stage.activity is not :resting {
+    last_points = points_of(stage.cloud)
+    expect stage.advance(1.0 / 60.0) is none
+    expect original.rearranged(stage.cloud.dots) is not none
+  }
+
+  expect stage.cloud == original
+  expect points_of(original).all(end => last_points.any(last => (end - last).length() < 0.02))
+}
+
+test "any scribble over any data comes to rest" (
+  pairs: List<(i8, i8)>,
+  corners: List<(i8, i8)>,
+  may_lean: Bool,
+) {
+  var stage = Stage(cloud_of("0,0\n1,0\n1,1\n" + pairs.map(((x, y)) => "{x},{y}").join("\n")))
+  scribble = Doodle { strokes: [corners.map(((x, y)) => vec2(F64(x), F64(y)) / 50.0)] }
+  if scribble.length() == 0.0 { return }
+  _ = coax_to_the_end(edit stage, scribble, may_lean)
+  expect stage.original.rearranged(stage.cloud.dots) is not none
+}
