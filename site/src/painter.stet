@@ -2,11 +2,13 @@
 import browser
 import math { tau }
 import vectors { vec2 }
+import ./doodle { Doodle }
 import ./plane { Plane, Point }
 
 const sea = "#08233a"
 const grid_color = "#143650"
 const summary_color = "#4f7fa3"
+const doodle_color = "#ffcd66"
 const dot_color = "#6ff0dd"
 
 // `size` is the canvas's width in pixels, and `reach` is how far it extends from the origin.
@@ -66,6 +68,13 @@ pub fn Painter.summary(self, correlation: F64) {
   @line([end * -1.0, end], summary_color, 0.002)
   @line(ellipse, summary_color, 0.002)
   @pen.set_line_dash(List<F64>())
+}
+
+pub fn Painter.doodle(self, doodle: Doodle, opacity: F64) {
+  @pen.global_alpha = opacity
+  for stroke in doodle.strokes { @line(stroke, doodle_color, 0.006) }
+
+  @pen.global_alpha = 1.0
 }
 
 pub fn Painter.dots(self, points: [Point]) {

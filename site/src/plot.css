@@ -22,7 +22,7 @@
 }
 
 .sea { position: relative; }
-canvas { display: block; width: 100%; height: auto; }
+canvas { display: block; width: 100%; height: auto; cursor: crosshair; touch-action: none; }
 
 .labels { position: absolute; inset: 0; font-size: clamp(0.65rem, 2cqi, 0.95rem); pointer-events: none; user-select: none; }
 .labels span { position: absolute; }

@@ -1,7 +1,9 @@
 // The scatterplot, with the five figures above it.
 import browser
+import vectors { vec2 }
 import ./painter { Painter }
-import ./plane { Plane, points_of, reach_for }
+import ./plane { Plane, Point, points_of, reach_for }
+import ./sketchpad
 import ./studio
 
 const figure_names: List<Text> = [
@@ -17,6 +19,13 @@ fn paint(canvas: HTMLCanvasElement) {
   painter.grid(@plane)
   painter.summary(@plane.correlation)
   painter.dots(@points)
+  painter.doodle(sketchpad.lines, 1.0)
+}
+
+// A stroke that leaves the plot runs along its edge.
+fn point_under(event: PointerEvent) -> Point {
+  from_center = vec2(2.0 * event.x / event.width - 1.0, 1.0 - 2.0 * event.y / event.height)
+  from_center.map(share => share.clamp(-1.0, 1.0)) * @reach
 }
 
 // How far along the plot a position is, from its left or its bottom.
@@ -24,7 +33,7 @@ fn percent_along(position: F64) -> F64 { 50.0 + 50.0 * position / @reach }
 
 pub view Plot() {
   task repaint {
-    restart on @points
+    restart on @points, sketchpad.lines
 
     await next_draw()
     paint(document.element("canvas#plot"))
@@ -43,6 +52,12 @@ pub view Plot() {
         height="1200"
         role="img"
         aria-label="A scatterplot of {@points.size} dots"
+        on.pointerdown={
+          if event.button == 0 { sketchpad.put_pen_down(event.id, point_under(event), false) }
+        }
+        on.pointermove={sketchpad.move_pen(event.id, point_under(event))}
+        on.pointerup={_ = sketchpad.lift_pen(event.id)}
+        on.pointercancel={sketchpad.cancel_stroke(event.id)}
       ></canvas>
       <AxisLabels/>
     </div>

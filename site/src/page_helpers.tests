@@ -1,0 +1,28 @@
+import test_tabs { BrowserTab, TestColor, css }
+import vectors { vec2 }
+import ./plane { Point }
+
+pub const doodle_yellow = TestColor { r: 255, g: 205, b: 102, a: 255 }
+pub const dot_green = TestColor { r: 111, g: 240, b: 221, a: 255 }
+
+// The pixel at a point of the plot, while that reaches 2.5 spreads each way.
+pub fn pixel_at(tab: BrowserTab, x: F64, y: F64) -> Point {
+  vec2(2.5 + x, 2.5 - y) * (tab.bounding_box(css("#plot")).width / 5.0)
+}
+
+pub fn color_at(tab: BrowserTab, x: F64, y: F64) -> TestColor {
+  pixel = pixel_at(tab, x, y)
+  tab.color_at(css("#plot"), pixel.x, pixel.y)
+}
+
+pub fn draw(tab: BrowserTab, corners: [(F64, F64)]) {
+  for i, (x, y) in corners {
+    pixel = pixel_at(tab, x, y)
+    tab.point_at(css("#plot"), pixel.x, pixel.y)
+    if i == 0 { tab.pointer_down() }
+  }
+
+  tab.pointer_up()
+}
+
+pub fn shown_figures(tab: BrowserTab) -> List<Text> { tab.texts(css(".figures dd")) }
