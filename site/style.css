@@ -33,6 +33,7 @@ main {
 h2 { margin: 0; font-size: 1.2rem; }
 
 .steps { grid-area: controls; display: grid; gap: 1rem; }
+.results { grid-area: gallery; display: grid; gap: 1rem; }
 .step { display: grid; grid-template-columns: minmax(0, 1fr); gap: 0.55rem; padding-top: 0.8rem; border-top: 1px solid var(--border); }
 .step header { display: flex; gap: 0.2rem; align-items: center; }
 .step header h2 { flex: 1; }

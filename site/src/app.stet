@@ -1,6 +1,7 @@
 import widgets/tooltips
-import ./controls { DrawingStep }
+import ./controls { CoaxingStep, DrawingStep }
 import ./plot { Plot }
+import ./report { Report }
 
 view Page() {
   <main>
@@ -10,8 +11,12 @@ view Page() {
     </header>
     <div class="steps">
       <DrawingStep/>
+      <CoaxingStep/>
     </div>
     <Plot/>
+    <div class="results">
+      <Report/>
+    </div>
     <tooltips.Tooltips/>
   </main>
 }

@@ -2,3 +2,5 @@
 .stencils button { height: auto; padding: 0.4rem; color: var(--primary-text); }
 .stencils svg { width: 2.5rem; height: 2.5rem; }
 polyline { fill: none; stroke: currentColor; stroke-width: 0.17; stroke-linecap: round; stroke-linejoin: round; }
+
+.next { height: 2.9rem; font-size: 1.05rem; }

@@ -2,6 +2,7 @@
 import icons { Icon }
 import ./sketchpad { Sketch }
 import ./stencils { Stencil }
+import ./studio
 
 pub view DrawingStep() {
   <section class="step drawing-step">
@@ -12,7 +13,7 @@ pub view DrawingStep() {
         aria-label="Undo"
         data-tip="Undo"
         disabled={not sketchpad.history.can_undo()}
-        on.click={sketchpad.take_back()}
+        on.click={studio.undo()}
       >
         <Icon name={icons.undo_2}/>
       </button>
@@ -21,7 +22,7 @@ pub view DrawingStep() {
         aria-label="Erase the doodle"
         data-tip="Erase the doodle"
         disabled={sketchpad.sketch.doodle.is_empty()}
-        on.click={sketchpad.replace_with(Sketch {})}
+        on.click={studio.erase()}
       >
         <Icon name={icons.eraser}/>
       </button>
@@ -37,7 +38,7 @@ view StencilButton(stencil: Stencil) {
   <button
     aria-label={stencil.title}
     data-tip={stencil.title}
-    on.click={sketchpad.replace_with(Sketch.of(stencil))}
+    on.click={studio.coax_into(Sketch.of(stencil))}
   >
     <svg viewBox="-2.2 -2.2 4.4 4.4" aria-hidden="true">
       for i, stroke in stencil.doodle().strokes key i {
@@ -45,4 +46,51 @@ view StencilButton(stencil: Stencil) {
       }
     </svg>
   </button>
+}
+
+// One button takes the doodle through each stage, so that it keeps the keyboard's focus.
+table NextStep | label: Str {
+  coax         | "Coax the dots"
+  wait         | "Fitting the doodle…"
+  stop         | "Stop here"
+  edit_again   | "Bring the doodle back"
+}
+
+live next_step: NextStep = match (studio.stage.activity, studio.subject) {
+  (:tailoring(_, _, _), _) => :wait
+  (:creeping(_, _), _) => :stop
+  (_, :sketch) => :coax
+  else => if sketchpad.sketch.doodle.is_empty() { :coax } else { :edit_again }
+}
+
+fn take_next_step() {
+  match @next_step {
+    :coax => studio.coax()
+    :wait => return
+    :stop => studio.stop_early()
+    :edit_again => studio.show_sketch()
+  }
+}
+
+pub view CoaxingStep() {
+  <section class="step coaxing-step">
+    <button
+      class="next"
+      class.primary={@next_step == :coax}
+      aria-disabled={@next_step == :wait}
+      disabled={sketchpad.sketch.doodle.is_empty()}
+      on.click={take_next_step()}
+    >
+      {@next_step.label}
+    </button>
+    <label>
+      <input
+        type="checkbox"
+        role="switch"
+        checked={studio.may_lean}
+        on.change={studio.allow_leaning(checked)}
+      />
+      "Lean it to suit the correlation"
+    </label>
+  </section>
 }

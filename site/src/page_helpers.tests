@@ -1,4 +1,4 @@
-import test_tabs { BrowserTab, TestColor, css }
+import test_tabs { BrowserTab, TestColor, becomes_true, css, open_tab }
 import vectors { vec2 }
 import ./plane { Point }
 
@@ -26,3 +26,16 @@ pub fn draw(tab: BrowserTab, corners: [(F64, F64)]) {
 }
 
 pub fn shown_figures(tab: BrowserTab) -> List<Text> { tab.texts(css(".figures dd")) }
+
+pub fn headline(tab: BrowserTab) -> Text { tab.texts(css(".report h2")).join("") }
+
+// This is the lowest frame rate at which the dots keep their pace.
+pub fn open_page() -> BrowserTab {
+  tab = open_tab("/")
+  tab.set_frame_rate(20)
+  tab
+}
+
+pub fn let_dots_settle(tab: BrowserTab) {
+  expect becomes_true(20s, () => not headline(tab).ends_with("…"))
+}

@@ -10,6 +10,7 @@ const grid_color = "#143650"
 const summary_color = "#4f7fa3"
 const doodle_color = "#ffcd66"
 const dot_color = "#6ff0dd"
+const stray_color = "#ff6b6b"
 
 // `size` is the canvas's width in pixels, and `reach` is how far it extends from the origin.
 pub type Painter { pen: CanvasRenderingContext2D, size: F64, reach: F64 }
@@ -77,10 +78,11 @@ pub fn Painter.doodle(self, doodle: Doodle, opacity: F64) {
   @pen.global_alpha = 1.0
 }
 
-pub fn Painter.dots(self, points: [Point]) {
+// `is_stray` is given each dot's index.
+pub fn Painter.dots(self, points: [Point], is_stray: fn(Int) -> Bool) {
   radius = (0.1 / F64(points.size).sqrt()).clamp(0.0035, 0.01) * @size
-  @pen.fill_style = dot_color
-  for point in points {
+  for index, point in points {
+    @pen.fill_style = if is_stray(index) { stray_color } else { dot_color }
     at = @pixel(point)
     @pen.begin_path()
     @pen.arc(at.x, at.y, radius, 0, tau)

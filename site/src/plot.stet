@@ -1,6 +1,8 @@
 // The scatterplot, with the five figures above it.
 import browser
 import vectors { vec2 }
+import ./doodle { Doodle }
+import ./fit { on_line_distance }
 import ./painter { Painter }
 import ./plane { Plane, Point, points_of, reach_for }
 import ./sketchpad
@@ -12,14 +14,43 @@ const figure_names: List<Text> = [
 
 live plane = Plane.of(studio.cloud)
 live points = points_of(studio.cloud)
-live reach = reach_for(@points)
+
+// The lines that are shown with the dots.
+type Overlay = nothing | sketch(Doodle) | goal(Doodle) | result(Doodle)
+
+live overlay: Overlay = match (studio.stage.doodle(), studio.subject) {
+  (some(doodle), _) => :goal(doodle)
+  (none, :sketch) => :sketch(sketchpad.lines)
+  (none, :picture(picture)) if not studio.is_moving => :result(picture.doodle)
+  else => :nothing
+}
+
+// A sketch doesn't widen the plot, which would move it under the pen.
+live reach = match @overlay {
+  :goal(doodle) | :result(doodle) => reach_for(@points + doodle.strokes.flatten())
+  :nothing | :sketch(_) => reach_for(@points)
+}
 
 fn paint(canvas: HTMLCanvasElement) {
   painter = Painter.wiping(canvas, @reach) else return
   painter.grid(@plane)
   painter.summary(@plane.correlation)
-  painter.dots(@points)
-  painter.doodle(sketchpad.lines, 1.0)
+  match @overlay {
+    :nothing => painter.dots(@points, _ => false)
+    :sketch(doodle) => {
+      painter.dots(@points, _ => false)
+      painter.doodle(doodle, 1.0)
+    }
+    :goal(doodle) => {
+      painter.doodle(doodle, 0.85)
+      painter.dots(@points, _ => false)
+    }
+    :result(doodle) => {
+      are_on_lines = doodle.touches(@points, on_line_distance)
+      painter.doodle(doodle, 0.35)
+      painter.dots(@points, index => not are_on_lines[index])
+    }
+  }
 }
 
 // A stroke that leaves the plot runs along its edge.
@@ -33,13 +64,13 @@ fn percent_along(position: F64) -> F64 { 50.0 + 50.0 * position / @reach }
 
 pub view Plot() {
   task repaint {
-    restart on @points, sketchpad.lines
+    restart on @points, @overlay
 
     await next_draw()
     paint(document.element("canvas#plot"))
   }
 
-  <section class="plot" aria-label="Plot">
+  <section id="stage" class="plot" aria-label="Plot">
     <dl class="figures">
       for i, text in studio.cloud.figures.texts(studio.cloud.scales) key i {
         <div><dt>{figure_names[i]}</dt><dd>{text}</dd></div>
@@ -52,11 +83,9 @@ pub view Plot() {
         height="1200"
         role="img"
         aria-label="A scatterplot of {@points.size} dots"
-        on.pointerdown={
-          if event.button == 0 { sketchpad.put_pen_down(event.id, point_under(event), false) }
-        }
+        on.pointerdown={if event.button == 0 { studio.begin_stroke(event.id, point_under(event)) }}
         on.pointermove={sketchpad.move_pen(event.id, point_under(event))}
-        on.pointerup={_ = sketchpad.lift_pen(event.id)}
+        on.pointerup={studio.end_stroke(event.id)}
         on.pointercancel={sketchpad.cancel_stroke(event.id)}
       ></canvas>
       <AxisLabels/>

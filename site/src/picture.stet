@@ -1,0 +1,31 @@
+// The result of coaxing, and an account of how it went.
+import json { Json }
+import ./doodle { Doodle }
+import ./dots { Dot, Scales }
+import ./fit { Fit }
+
+pub type Ending is Json = leaning | upright | stopped_early
+
+pub data Picture is Json {
+  key id: Text,
+  title: Text,
+  made_at: Moment,
+  scales: Scales,
+  dots: List<Dot>,
+  // This is the doodle after it was shifted and stretched.
+  doodle: Doodle,
+  fit: Fit,
+  ending: Ending,
+}
+
+// Why the fit isn't good, or none if it is.
+pub fn Picture.excuse(self) -> Str? {
+  if @fit.verdict() == :good { none } else { excuse_for(@ending, @fit.has_strays()) }
+}
+
+table excuse_for(ending: Ending, has_strays: Bool) -> Str {
+  :stopped_early | _     => "The dots were stopped before they had settled."
+  _              | false => "There aren’t enough dots for so much line."
+  :upright       | true  => "The figures held the red dots back. Letting the doodle lean may help."
+  :leaning       | true  => "The figures held the red dots back, even with the doodle stretched to its limit."
+}

@@ -1,0 +1,63 @@
+// Says what the dots are doing, and how well they've done it.
+import ./fit { Verdict }
+import ./picture { Picture }
+import ./sketchpad
+import ./studio
+
+live headline: Text = match (studio.stage.activity, studio.subject) {
+  (:tailoring(_, _, _), _) => "Shifting and stretching…"
+  (:creeping(_, _), _) => "Creeping…"
+  (:morphing(_, _), _) => "Morphing…"
+  (:resting, :sketch) => if sketchpad.lines.is_empty() {
+    "Waiting for a doodle"
+  } else {
+    "Ready to coax"
+  }
+  (:resting, :picture(picture)) => "{picture.title}: {picture.fit.verdict().title.lower_ascii()}"
+}
+
+live verdict: Verdict? = match studio.subject {
+  :picture(picture) if not studio.is_moving => picture.fit.verdict()
+  else => none
+}
+
+pub view Report() {
+  <section
+    class="report"
+    class.good={@verdict == :good}
+    class.rough={@verdict == :rough}
+    class.poor={@verdict == :poor}
+  >
+    <h2 aria-live="polite">{@headline}</h2>
+    match studio.stage.activity {
+      :tailoring(_, _, _) => <p>
+        "The dots can’t change their figures, so first the doodle has to suit them."
+      </p>
+      :creeping(_, herd) | :morphing(_, herd) => {
+        <p>"Each move slides three dots, and is accepted only if all five figures still match."</p>
+        <p class="tally">
+          "{herd.accepted.with_commas()} accepted, {herd.refused.with_commas()} refused"
+        </p>
+      }
+      :resting => match studio.subject {
+        :sketch => <p>
+          "Could these dots take another shape, and keep all five figures? Draw over them, then press "
+          <b>"Coax the dots"</b> "."
+        </p>
+        :picture(picture) => <FitReport picture={picture}/>
+      }
+    }
+  </section>
+}
+
+view FitReport(picture: Picture) {
+  fit = picture.fit
+
+  <p>
+    <b>"{Int(fit.dots_on_lines).with_commas()} of {Int(fit.dot_count).with_commas()}"</b>
+    " dots are on the lines, and "
+    <b>"{fit.percent_covered}%"</b>
+    " of the doodle has a dot nearby."
+  </p>
+  if picture.excuse() is some(excuse) { <p>{excuse}</p> }
+}

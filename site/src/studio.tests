@@ -1,0 +1,68 @@
+import test_tabs { css, wait }
+import ./page_helpers {
+  color_at, doodle_yellow, dot_green, draw, headline, let_dots_settle, open_page, shown_figures,
+}
+
+with test_tabs
+
+test "a small square is stretched to suit the figures, and the dots gather on it" {
+  tab = open_page()
+  figures = shown_figures(tab)
+  draw(tab, [(0.5, 0.5), (2.0, 0.5), (2.0, 2.0), (0.5, 2.0), (0.5, 0.5)])
+  always(
+    () => shown_figures(tab) == figures and tab.texts(css(".dot-count")) == ["300 dots"],
+    () => {
+      tab.double_click("Coax the dots")
+      expect headline(tab) == "Shifting and stretching…"
+      let_dots_settle(tab)
+    },
+  )
+  expect headline(tab) == "My doodle: good fit"
+  expect tab.texts(css(".report p"))
+    == ["300 of 300 dots are on the lines, and 100% of the doodle has a dot nearby."]
+
+  // A square has a spread of one if its sides are √1.5 from its center.
+  for (x, y) in [(1.225, 0.3), (-1.225, 0.3), (0.3, 1.225), (0.3, -1.225)] {
+    expect color_at(tab, x, y) == dot_green and color_at(tab, x * 0.9, y * 0.9) != dot_green
+  }
+}
+
+test "dots that are stopped early are reported as a poor fit" {
+  tab = open_page()
+  tab.click("Star")
+  wait(1.5s)
+  tab.click("Stop here")
+  wait(5s)
+  expect headline(tab) == "Star: poor fit"
+  expect tab.is_visible("The dots were stopped before they had settled.")
+}
+
+test "a touch doesn't interrupt the coaxing, but another shape takes over" {
+  tab = open_page()
+  tab.click("Star")
+  wait(1.5s)
+  draw(tab, [(0.0, 0.0)])
+  expect headline(tab) == "Creeping…"
+  tab.click("Heart")
+  let_dots_settle(tab)
+  expect headline(tab) == "Heart: good fit"
+}
+
+test "erasing the doodle stops the dots, and leaves nothing to coax them toward" {
+  tab = open_page()
+  tab.click("Coax the dots")
+  wait(1.5s)
+  tab.click("Erase the doodle")
+  expect headline(tab) == "Waiting for a doodle" and tab.is_disabled("Coax the dots")
+}
+
+test "drawing on a result starts a new doodle, unless the old one is brought back" {
+  tab = open_page()
+  draw(tab, [(-1.0, 2.3), (1.0, 2.3), (0.0, 0.0), (-1.0, 2.3)])
+  tab.click("Coax the dots")
+  let_dots_settle(tab)
+  is_brought_back = each(false, true)
+  if is_brought_back { tab.click("Bring the doodle back") }
+  draw(tab, [(2.3, -1.0), (2.3, 1.0)])
+  expect (color_at(tab, 0.5, 2.3) == doodle_yellow) == is_brought_back
+}
