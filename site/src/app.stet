@@ -1,5 +1,7 @@
+import widgets/toasts
 import widgets/tooltips
 import ./controls { CoaxingStep, DrawingStep }
+import ./gallery { Gallery }
 import ./plot { Plot }
 import ./report { Report }
 
@@ -16,7 +18,9 @@ view Page() {
     <Plot/>
     <div class="results">
       <Report/>
+      <Gallery/>
     </div>
+    <toasts.ToastList/>
     <tooltips.Tooltips/>
   </main>
 }

@@ -39,3 +39,11 @@ pub fn open_page() -> BrowserTab {
 pub fn let_dots_settle(tab: BrowserTab) {
   expect becomes_true(20s, () => not headline(tab).ends_with("…"))
 }
+
+pub fn make_picture(tab: BrowserTab, stencil: Str) {
+  tab.click(css(".stencils [aria-label={stencil}]"))
+  let_dots_settle(tab)
+}
+
+pub fn tile(title: Str) -> Text { css(".gallery .title", text: title) }
+pub fn tile_titles(tab: BrowserTab) -> List<Text> { tab.texts(css(".gallery .title")) }

@@ -80,7 +80,8 @@ pub fn Painter.doodle(self, doodle: Doodle, opacity: F64) {
 
 // `is_stray` is given each dot's index.
 pub fn Painter.dots(self, points: [Point], is_stray: fn(Int) -> Bool) {
-  radius = (0.1 / F64(points.size).sqrt()).clamp(0.0035, 0.01) * @size
+  // Dots are smaller when there are more of them, but still show on a thumbnail.
+  radius = max((0.1 / F64(points.size).sqrt()).clamp(0.0035, 0.01) * @size, 3.0)
   for index, point in points {
     @pen.fill_style = if is_stray(index) { stray_color } else { dot_color }
     at = @pixel(point)

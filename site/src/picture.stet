@@ -1,5 +1,6 @@
 // The result of coaxing, and an account of how it went.
 import json { Json }
+import ./cloud { Cloud, are_alike }
 import ./doodle { Doodle }
 import ./dots { Dot, Scales }
 import ./fit { Fit }
@@ -28,4 +29,22 @@ table excuse_for(ending: Ending, has_strays: Bool) -> Str {
   _              | false => "There aren’t enough dots for so much line."
   :upright       | true  => "The figures held the red dots back. Letting the doodle lean may help."
   :leaning       | true  => "The figures held the red dots back, even with the doodle stretched to its limit."
+}
+
+// The picture as a rearrangement of `original`, or none if it's of other data or has been damaged.
+pub fn Picture.cloud(self, original: Cloud) -> Cloud? {
+  claim if result is some(cloud) { cloud.dots == @dots and are_alike(cloud, original) }
+
+  if @scales == original.scales { original.rearranged(@dots) } else { none }
+}
+
+// Adds a number to a title if that's needed to tell it from the others.
+pub fn unused_title(title: Str, pictures: [Picture]) -> Text {
+  var candidate: Text = title, number = 1
+  while pictures.any(picture => picture.title == candidate) {
+    number += 1
+    candidate = "{title} {number}"
+  }
+
+  candidate
 }

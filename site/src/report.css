@@ -1,7 +1,7 @@
 .report {
-  display: grid;
+  display: flex;
+  flex-direction: column;
   gap: 0.45rem;
-  align-content: start;
   min-height: 11.5rem;
   padding: 0.9rem 1rem;
   border-radius: 0.8rem;
@@ -17,3 +17,4 @@
 
 p { margin: 0; }
 .tally { font-variant-numeric: tabular-nums; font-weight: 600; }
+.buttons { display: flex; margin: auto -0.5rem -0.4rem; }

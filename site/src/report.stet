@@ -1,4 +1,6 @@
 // Says what the dots are doing, and how well they've done it.
+import icons { Icon }
+import widgets/dialog
 import ./fit { Verdict }
 import ./picture { Picture }
 import ./sketchpad
@@ -13,6 +15,7 @@ live headline: Text = match (studio.stage.activity, studio.subject) {
   } else {
     "Ready to coax"
   }
+  (:resting, :original) => "The original data"
   (:resting, :picture(picture)) => "{picture.title}: {picture.fit.verdict().title.lower_ascii()}"
 }
 
@@ -44,7 +47,8 @@ pub view Report() {
           "Could these dots take another shape, and keep all five figures? Draw over them, then press "
           <b>"Coax the dots"</b> "."
         </p>
-        :picture(picture) => <FitReport picture={picture}/>
+        :original => <p>"Every dot is back where it began. The five figures never moved."</p>
+        :picture(picture) => <FitReport key={picture.id} picture={picture}/>
       }
     }
   </section>
@@ -60,4 +64,40 @@ view FitReport(picture: Picture) {
     " of the doodle has a dot nearby."
   </p>
   if picture.excuse() is some(excuse) { <p>{excuse}</p> }
+  if not studio.is_touring { <PictureButtons picture={picture}/> }
+}
+
+view PictureButtons(picture: Picture) {
+  var is_renaming = false
+
+  <div class="buttons">
+    <button class="ghost small" on.click={@is_renaming = true}>
+      <Icon name={icons.pencil}/>"Rename"
+    </button>
+    <button class="ghost small" on.click={studio.delete(picture)}>
+      <Icon name={icons.trash_2}/>"Delete"
+    </button>
+  </div>
+  if @is_renaming {
+    <RenameDialog picture={picture} on.close={@is_renaming = false}/>
+  }
+}
+
+view RenameDialog(picture: Picture, on.close) {
+  var title = picture.title
+
+  <dialog.Dialog aria-label="Rename the picture" on.close={on.close()}>
+    <form
+      on.submit={
+        studio.rename(picture, @title.trim())
+        on.close()
+      }
+    >
+      <label>"Name" <input autofocus maxlength="30" value={edit @title}/></label>
+      <footer>
+        <button type="button" on.click={on.close()}>"Cancel"</button>
+        <button class="primary" disabled={@title.is_blank()}>"Save"</button>
+      </footer>
+    </form>
+  </dialog.Dialog>
 }

@@ -1,21 +1,28 @@
 // What's on the plot, and all that can be done to it.
 import page
+import widgets/toasts
+import ./album
 import ./doodle { Doodle }
 import ./fit { Fit }
-import ./picture { Ending, Picture }
+import ./picture { Ending, Picture, unused_title }
 import ./plane { Point, points_of }
 import ./samples { samples }
 import ./sketchpad { Sketch }
 import ./stage { Stage }
 
-pub type Subject = sketch | picture(Picture)
+pub type Subject = sketch | original | picture(Picture)
 
 pub var dataset = samples[0]
-pub var stage = Stage(samples[0].cloud() else panic("a sample can be plotted"))
+pub live original = @dataset.cloud() else panic("a sample can be plotted")
+pub live pictures = album.pictures_of(@original)
+
+pub var stage = Stage(@original)
 pub var subject = Subject.sketch
 pub var may_lean = true
+pub var is_touring = false
 
 pub live cloud = @stage.cloud
+pub live shown_id: Text? = if @subject is :picture(picture) { picture.id } else { none }
 pub live is_moving = @stage.activity is not :resting
 pub live is_coaxing = @stage.activity is :tailoring(_, _, _) | :creeping(_, _)
 
@@ -37,7 +44,7 @@ task animate {
 
 pub fn coax() {
   if sketchpad.sketch.doodle.is_empty() { return }
-  @subject = :sketch
+  show_sketch()
   @stage.coax(sketchpad.sketch.doodle, @may_lean)
   Window.scroll_into_view("stage")
 }
@@ -56,7 +63,7 @@ pub fn stop_early() {
 fn finish(doodle: Doodle, ending: Ending) {
   picture = Picture {
     id: page.uuid(),
-    title: sketchpad.sketch.title else "My doodle",
+    title: unused_title(sketchpad.sketch.title else "My doodle", @pictures),
     made_at: Clock.now(),
     scales: @cloud.scales,
     dots: @cloud.dots,
@@ -65,11 +72,13 @@ fn finish(doodle: Doodle, ending: Ending) {
     ending,
   }
 
+  album.save(picture)
   @subject = :picture(picture)
 }
 
 // Stops the dots where they are, and lays the doodle over them as it was drawn.
 pub fn show_sketch() {
+  @is_touring = false
   @stage.stop()
   @subject = :sketch
 }
@@ -98,4 +107,54 @@ pub fn begin_stroke(pointer_id: Int, point: Point) {
 
 pub fn end_stroke(pointer_id: Int) {
   if sketchpad.lift_pen(pointer_id) { show_sketch() }
+}
+
+pub fn visit(destination: Subject) {
+  @is_touring = false
+  morph_to(destination)
+  Window.scroll_into_view("stage")
+}
+
+fn morph_to(destination: Subject) {
+  target = if destination is :picture(picture) {
+    picture.cloud(@original) else return
+  } else {
+    @original
+  }
+
+  @subject = destination
+  @stage.morph_to(target)
+}
+
+pub fn toggle_tour() {
+  @is_touring = not @is_touring
+  if @is_touring { Window.scroll_into_view("stage") }
+}
+
+task tour {
+  run while @is_touring
+
+  while not @pictures.is_empty() {
+    position = @pictures.find_where(picture => picture.id == @shown_id)
+    next = @pictures.get(if position is some(index) { index + 1 } else { 0 })
+    morph_to(if next is some(picture) { :picture(picture) } else { :original })
+    await until not @is_moving
+    await sleep(1.2s)
+  }
+
+  @is_touring = false
+}
+
+pub fn rename(picture: Picture, title: Str) {
+  renamed = Picture { ..picture, title }
+  album.save(renamed)
+  if @shown_id == picture.id { @subject = :picture(renamed) }
+}
+
+pub action delete(picture: Picture) {
+  overlap if running
+
+  album.remove(picture)
+  visit(:original)
+  if await toasts.show_with_button("Deleted “{picture.title}”", "Undo") { album.save(picture) }
 }
