@@ -37,6 +37,9 @@ h2 { margin: 0; font-size: 1.2rem; }
 .step { display: grid; grid-template-columns: minmax(0, 1fr); gap: 0.55rem; padding-top: 0.8rem; border-top: 1px solid var(--border); }
 .step header { display: flex; gap: 0.2rem; align-items: center; }
 .step header h2 { flex: 1; }
+.pair { display: flex; gap: 0.4rem; }
+.pair > :first-child { flex: 1; min-width: 0; }
+.pairs { height: 14rem; font-family: ui-monospace, monospace; field-sizing: fixed; }
 .step p { margin: 0; }
 
 @media (max-width: 68rem) {

@@ -47,3 +47,9 @@ pub fn make_picture(tab: BrowserTab, stencil: Str) {
 
 pub fn tile(title: Str) -> Text { css(".gallery .title", text: title) }
 pub fn tile_titles(tab: BrowserTab) -> List<Text> { tab.texts(css(".gallery .title")) }
+
+pub fn plot_pairs(tab: BrowserTab, text: Str) {
+  tab.click("Paste your own")
+  tab.paste("Pairs", text)
+  tab.click("Plot them")
+}

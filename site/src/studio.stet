@@ -2,18 +2,20 @@
 import page
 import widgets/toasts
 import ./album
+import ./cloud { are_alike }
+import ./dataset { Dataset }
 import ./doodle { Doodle }
 import ./fit { Fit }
+import ./library
 import ./picture { Ending, Picture, unused_title }
 import ./plane { Point, points_of }
-import ./samples { samples }
 import ./sketchpad { Sketch }
 import ./stage { Stage }
 
 pub type Subject = sketch | original | picture(Picture)
 
-pub var dataset = samples[0]
-pub live original = @dataset.cloud() else panic("a sample can be plotted")
+pub var dataset = library.last_chosen()
+pub live original = @dataset.cloud() else panic("the library has only data that can be plotted")
 pub live pictures = album.pictures_of(@original)
 
 pub var stage = Stage(@original)
@@ -40,6 +42,26 @@ task animate {
       finish(doodle, if @may_lean { :leaning } else { :upright })
     }
   }
+}
+
+pub fn open(next: Dataset) {
+  library.choose(next)
+  @dataset = next
+  @stage = Stage(@original)
+  show_sketch()
+}
+
+pub fn forget_dataset() {
+  library.forget(@dataset)
+
+  // Data with the same figures shares a gallery.
+  is_shared =
+    library.datasets.any(other => other.cloud() is some(twin) and are_alike(twin, @original))
+  if not is_shared {
+    for picture in copy @pictures { album.remove(picture) }
+  }
+
+  open(library.datasets[0])
 }
 
 pub fn coax() {

@@ -1,0 +1,114 @@
+// Choosing, pasting and forgetting data.
+import icons { Icon }
+import widgets/dialog
+import ./dataset { Dataset }
+import ./library
+import ./pasting { read_pairs }
+import ./samples { samples }
+import ./studio
+
+var is_pasting = false
+
+// This outlasts the dialog, so that closing it by accident loses nothing.
+var draft = ""
+
+type Reading = blank | usable(Dataset) | unusable(message: Text)
+
+live reading = read_draft(@draft)
+
+fn read_draft(text: Str) -> Reading {
+  if text.is_blank() { return :blank }
+  dataset = read_pairs(text) catch problem { return :unusable(problem.message()) }
+  :usable(dataset)
+}
+
+pub fn open_with(text: Str) {
+  if text.is_blank() { return }
+  @draft = text
+  @is_pasting = true
+}
+
+fn plot_draft() {
+  :usable(dataset) = @reading else return
+  studio.open(dataset)
+  @is_pasting = false
+  @draft = ""
+}
+
+// What's on the plot stays in the list, even if it couldn't be saved or another tab forgot it.
+live choices = if library.datasets.has(studio.dataset) {
+  library.datasets
+} else {
+  library.datasets + [studio.dataset]
+}
+
+live choice: Int = @choices.find(studio.dataset) else panic("it's one of the choices")
+
+action forget() {
+  skip if running
+
+  question = "Forget “{studio.dataset.title()}”?"
+  detail = "Its pictures will be deleted too."
+  if await dialog.confirm(question, detail: detail, accept: "Forget", is_destructive: true) {
+    studio.forget_dataset()
+  }
+}
+
+pub view DataStep() {
+  <section class="step data-step">
+    <header>
+      <h2>"Start with data"</h2>
+      if not samples.has(studio.dataset) {
+        <button
+          class="ghost icon"
+          aria-label="Forget this data"
+          data-tip="Forget this data"
+          on.click={forget()}
+        >
+          <Icon name={icons.trash_2}/>
+        </button>
+      }
+    </header>
+    <select aria-label="Data" value={@choice} on.change={studio.open(@choices[value])}>
+      for index, dataset in @choices key index {
+        <option value={index}>"{dataset.title()} ({dataset.dots.size})"</option>
+      }
+    </select>
+    <div class="pair">
+      <button on.click={@is_pasting = true}>
+        <Icon name={icons.clipboard_paste}/>"Paste your own"
+      </button>
+    </div>
+    if @is_pasting { <PasteDialog/> }
+  </section>
+}
+
+view PasteDialog() {
+  <dialog.Dialog aria-label="Paste pairs of numbers" on.close={@is_pasting = false}>
+    <form on.submit={plot_draft()}>
+      <h2>"Paste pairs of numbers"</h2>
+      <p class="muted">
+        "Copy two columns from a spreadsheet, or type a pair on each line. A first line of words names the axes. Nothing leaves this browser."
+      </p>
+      <textarea
+        class="pairs"
+        aria-label="Pairs"
+        autofocus
+        spellcheck="false"
+        placeholder="Height, Weight\n162, 58.5\n175, 71\n181, 69.2"
+        value={edit @draft}
+      ></textarea>
+      <p role="status" class="reading" class.danger={@reading is :unusable(_)}>
+        match @reading {
+          :blank => "A picture takes about a hundred pairs."
+          :usable(dataset) => "Found {dataset.dots.size.with_commas()} pairs: {dataset.title()}."
+          :unusable(message) => "{message}"
+        }
+      </p>
+      <footer>
+        <button type="button" on.click={@is_pasting = false}>"Cancel"</button>
+        <button class="primary" disabled={@reading is not :usable(_)}>"Plot them"</button>
+      </footer>
+    </form>
+  </dialog.Dialog>
+}

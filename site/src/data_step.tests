@@ -1,0 +1,85 @@
+import test_tabs { css, wait }
+import ./page_helpers {
+  color_at, dot_green, headline, let_dots_settle, make_picture, open_page, plot_pairs,
+  shown_figures, tile_titles,
+}
+
+with test_tabs
+
+// The means are 2 and 30, the spreads are 1 and 20, and the correlation is -20 / 40.
+const three_pairs = "Age,Score\n1,50\n2,10\n3,30"
+const their_figures: List<Text> = ["2.00", "30.00", "1.00", "20.00", "-0.500"]
+
+test "pasted pairs are plotted with their figures, and are still there after a reload" {
+  tab = open_page()
+  plot_pairs(tab, three_pairs)
+  if each(false, true) { tab.reload() }
+  expect shown_figures(tab) == their_figures
+  expect tab.texts(css(".figures dt"))
+    == ["Mean of x", "Mean of y", "Spread of x", "Spread of y", "Correlation"]
+  expect tab.texts(css(".x-name, .y-name, .dot-count")) == ["Age →", "↑ Score", "3 dots"]
+  expect tab.texts(css(".y-tick")) == ["0", "20", "40", "60"]
+  expect tab.attribute(css(".y-tick", text: "40"), "style")?.contains("bottom: 60%") == true
+  for (x, y) in [(-1.0, 1.0), (0.0, -1.0), (1.0, 0.0)] { expect color_at(tab, x, y) == dot_green }
+}
+
+test "a mistake is pointed out, and the draft survives closing the dialog" {
+  tab = open_page()
+  tab.paste(css("h1"), "1,2\n3,four\n5,6")
+  expect tab.texts(css(".reading")) == ["On line 2, “four” isn’t a number."]
+  expect tab.is_disabled("Plot them")
+  tab.press("escape")
+  tab.click("Paste your own")
+  expect tab.value("Pairs") == "1,2\n3,four\n5,6"
+}
+
+test "pasted pairs are plotted even if they can't be saved" {
+  tab = open_page()
+  tab.set_storage_full(true)
+  plot_pairs(tab, three_pairs)
+  expect shown_figures(tab) == their_figures and tab.value("Data") == "4"
+}
+
+test "each set of data has its own gallery, and switching abandons any coaxing" {
+  set_time_limit(2m)
+  tab = open_page()
+  tab.type("Data", "3")
+  expect shown_figures(tab) == ["9.00", "7.50", "3.32", "2.03", "0.816"]
+  make_picture(tab, "Dolphin")
+  expect headline(tab) == "Dolphin: poor fit" and tab.texts(css(".flag")) == ["Poor fit"]
+  expect tab.is_visible("There aren’t enough dots for so much line.")
+  tab.click("Star")
+  tab.type("Data", "0")
+  wait(10s)
+  expect tile_titles(tab) == ["Original"]
+  tab.type("Data", "3")
+  expect tile_titles(tab) == ["Original", "Dolphin"]
+}
+
+test "an upright doodle fits a strong correlation poorly, and the advice mends it" {
+  set_time_limit(2m)
+  tab = open_page()
+  tab.type("Data", "2")
+  tab.click("Lean it to suit the correlation")
+  make_picture(tab, "Smile")
+  expect headline(tab) == "Smile: poor fit"
+  expect tab.has_text(css(".report"), "Letting the doodle lean may help.")
+  tab.click("Lean it to suit the correlation")
+  tab.click("Coax the dots")
+  let_dots_settle(tab)
+  expect headline(tab) == "Smile 2: good fit"
+}
+
+test "forgetting pasted data deletes its pictures" {
+  set_time_limit(2m)
+  tab = open_page()
+  plot_pairs(tab, three_pairs)
+  make_picture(tab, "Star")
+  plot_pairs(tab, three_pairs)
+  expect tab.count(css("option")) == 5 and tile_titles(tab) == ["Original", "Star"]
+  tab.click("Forget this data")
+  tab.click("Forget")
+  expect tab.count(css("option")) == 4
+  plot_pairs(tab, three_pairs)
+  expect tile_titles(tab) == ["Original"]
+}
