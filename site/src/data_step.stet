@@ -3,6 +3,7 @@ import icons { Icon }
 import widgets/dialog
 import ./dataset { Dataset }
 import ./library
+import ./numbers { NumbersButton }
 import ./pasting { read_pairs }
 import ./samples { samples }
 import ./studio
@@ -78,6 +79,7 @@ pub view DataStep() {
       <button on.click={@is_pasting = true}>
         <Icon name={icons.clipboard_paste}/>"Paste your own"
       </button>
+      <NumbersButton/>
     </div>
     if @is_pasting { <PasteDialog/> }
   </section>

@@ -22,6 +22,10 @@ pub data Scales is Json { x: Scale, y: Scale }
 // How many decimals a dot has on this axis.
 pub fn Scale.decimals(self) -> Int { @places + @step.ilog10() }
 
+pub fn Scale.value(self, coordinate: Coordinate) -> F64 {
+  F64.from_decimal(coordinate, -@decimals())
+}
+
 pub fn Scale.coordinate_text(self, coordinate: Coordinate) -> Text {
   decimal_text(coordinate, @decimals())
 }
