@@ -1,5 +1,6 @@
 // The steps beside the plot.
 import icons { Icon }
+import ./lettering { lettered, max_letters }
 import ./sketchpad { Sketch }
 import ./stencils { Stencil }
 import ./studio
@@ -31,7 +32,31 @@ pub view DrawingStep() {
     <div class="stencils">
       for stencil in Stencil.all { <StencilButton stencil={stencil}/> }
     </div>
+    <WordForm/>
   </section>
+}
+
+view WordForm() {
+  var typed = ""
+  live word = @typed.trim().upper_ascii()
+  live doodle = lettered(@word)
+
+  <form
+    class="word"
+    on.submit={if @doodle is some(doodle) { studio.coax_into(Sketch { doodle, title: @word }) }}
+  >
+    <input
+      aria-label="A short word"
+      placeholder="Or type a short word"
+      maxlength={max_letters}
+      autocomplete="off"
+      value={edit @typed}
+    />
+    <button disabled={@doodle is none}>"Spell it"</button>
+  </form>
+  if @doodle is none and not @word.is_empty() {
+    <p class="danger" role="alert">"Use only A to Z and 0 to 9."</p>
+  }
 }
 
 view StencilButton(stencil: Stencil) {
