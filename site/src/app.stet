@@ -4,6 +4,7 @@ import widgets/tooltips
 import ./controls { CoaxingStep, DrawingStep }
 import ./data_step { DataStep }
 import ./gallery { Gallery }
+import ./lesson { Lesson }
 import ./plot { Plot }
 import ./report { Report }
 
@@ -23,6 +24,7 @@ view Page() {
       <Report/>
       <Gallery/>
     </div>
+    <Lesson/>
     <dialog.ConfirmDialog/>
     <toasts.ToastList/>
     <tooltips.Tooltips/>
