@@ -18,7 +18,7 @@ main {
     "masthead masthead masthead"
     "controls plot gallery"
     "lesson lesson lesson"
-    / 19rem minmax(0, var(--plot-width)) 16rem;
+    / min(19rem, 25vw) minmax(0, var(--plot-width)) min(16rem, 21vw);
   gap: 1rem 1.5rem;
   align-items: start;
   justify-content: center;
@@ -32,20 +32,28 @@ main {
 
 h2 { margin: 0; font-size: 1.2rem; }
 
+.step button:not(.primary, .ghost, .plain) { box-shadow: inset 0 0 0 1px light-dark(#0b728533, #ffffff14); }
+
 .steps { grid-area: controls; display: grid; gap: 1rem; }
 .results { grid-area: gallery; display: grid; gap: 1rem; }
 .step { display: grid; grid-template-columns: minmax(0, 1fr); gap: 0.55rem; padding-top: 0.8rem; border-top: 1px solid var(--border); }
-.step header { display: flex; gap: 0.2rem; align-items: center; }
+.step header { min-height: 2rem; display: flex; gap: 0.2rem; align-items: center; }
 .step header h2 { flex: 1; }
 .pair { display: flex; gap: 0.4rem; }
 .pair > :first-child { flex: 1; min-width: 0; }
 .pairs { height: 14rem; font-family: ui-monospace, monospace; field-sizing: fixed; }
 .step p { margin: 0; }
 
-@media (max-width: 68rem) {
+@media (max-width: 60rem) {
   main { grid-template: "masthead masthead" "controls plot" "controls gallery" 1fr "lesson lesson" / 18rem minmax(0, var(--plot-width)); }
 }
 
+/* On a phone, the main button and the report come straight after the plot. */
 @media (max-width: 46rem) {
-  main { grid-template: "masthead" "plot" "controls" "gallery" "lesson" / minmax(0, 1fr); padding-inline: 0.75rem; }
+  main { display: flex; flex-direction: column; align-items: stretch; padding-inline: 0.75rem; }
+  .steps, .results { display: contents; }
+  .masthead, #stage { order: -3; }
+  .coaxing-step { order: -2; padding-top: 0; border-top: 0; }
+  .report { order: -1; }
+  .data-step, .lesson { order: 1; }
 }

@@ -102,7 +102,7 @@ view PasteDialog() {
       ></textarea>
       <p role="status" class="reading" class.danger={@reading is :unusable(_)}>
         match @reading {
-          :blank => "A picture takes about a hundred pairs."
+          :blank => "Pictures come out best with a hundred pairs or more."
           :usable(dataset) => "Found {dataset.dots.size.with_commas()} pairs: {dataset.title()}."
           :unusable(message) => "{message}"
         }

@@ -82,11 +82,16 @@ pub fn Painter.doodle(self, doodle: Doodle, opacity: F64) {
 pub fn Painter.dots(self, points: [Point], is_stray: fn(Int) -> Bool) {
   // Dots are smaller when there are more of them, but still show on a thumbnail.
   radius = max((0.1 / F64(points.size).sqrt()).clamp(0.0035, 0.01) * @size, 3.0)
+
+  // A dark rim keeps crowded dots from merging into a line.
+  @pen.stroke_style = sea
+  @pen.line_width = radius * 0.5
   for index, point in points {
     @pen.fill_style = if is_stray(index) { stray_color } else { dot_color }
     at = @pixel(point)
     @pen.begin_path()
     @pen.arc(at.x, at.y, radius, 0, tau)
+    @pen.stroke()
     @pen.fill()
   }
 }

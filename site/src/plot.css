@@ -30,4 +30,5 @@ canvas { display: block; width: 100%; height: auto; cursor: crosshair; touch-act
 .y-tick { left: 0.8em; translate: 0 50%; }
 .x-name { right: 0.9em; bottom: 1.8em; font-weight: 600; }
 .y-name { top: 0.6em; left: 0.8em; font-weight: 600; }
+.invitation { top: 50%; left: 50%; padding: 0.4em 1em; border-radius: 2em; background: #051a2cd9; color: #ffcd66; font: italic 1.8em var(--font-heading); translate: -50% -50%; }
 .dot-count { top: 0.6em; right: 0.9em; color: #6ff0dd; font-weight: 600; }

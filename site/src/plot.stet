@@ -103,6 +103,9 @@ view AxisLabels() {
     }
     <span class="x-name">"{studio.dataset.x_name} →"</span>
     <span class="y-name">"↑ {studio.dataset.y_name}"</span>
+    if @overlay is :sketch(lines) and lines.is_empty() {
+      <span class="invitation">"Draw here"</span>
+    }
     <span class="dot-count">"{@points.size.with_commas()} dots"</span>
   </div>
 }

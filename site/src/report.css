@@ -15,6 +15,10 @@
 .rough { background: light-dark(#fcefcf, #362b10); }
 .poor { background: light-dark(#fde2dd, #3d1b1b); }
 
+@media (max-width: 60rem) {
+  .report { min-height: 8.7rem; }
+}
+
 p { margin: 0; }
 .tally { font-variant-numeric: tabular-nums; font-weight: 600; }
 .buttons { display: flex; margin: auto -0.5rem -0.4rem; }

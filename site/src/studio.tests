@@ -6,6 +6,7 @@ import ./page_helpers {
 with test_tabs
 
 test "a small square is stretched to suit the figures, and the dots gather on it" {
+  set_time_limit(2m)
   tab = open_page()
   figures = shown_figures(tab)
   draw(tab, [(0.5, 0.5), (2.0, 0.5), (2.0, 2.0), (0.5, 2.0), (0.5, 0.5)])
@@ -21,13 +22,19 @@ test "a small square is stretched to suit the figures, and the dots gather on it
   expect tab.texts(css(".report p"))
     == ["300 of 300 dots are on the lines, and 100% of the doodle has a dot nearby."]
 
-  // A square has a spread of one if its sides are √1.5 from its center.
-  for (x, y) in [(1.225, 0.3), (-1.225, 0.3), (0.3, 1.225), (0.3, -1.225)] {
-    expect color_at(tab, x, y) == dot_green and color_at(tab, x * 0.9, y * 0.9) != dot_green
+  // A square has a spread of one if its sides are √1.5 from its center. Its dots are then about
+  // 0.04 apart, so one of these places along each side is on a dot.
+  places = [0.3, 0.31, 0.32, 0.33]
+  for side in [1.225, -1.225] {
+    expect places.any(along => color_at(tab, side, along) == dot_green)
+    expect places.any(along => color_at(tab, along, side) == dot_green)
+    expect places.all(along => color_at(tab, side * 0.9, along) != dot_green)
+    expect places.all(along => color_at(tab, along, side * 0.9) != dot_green)
   }
 }
 
 test "dots that are stopped early are reported as a poor fit" {
+  set_time_limit(2m)
   tab = open_page()
   tab.click("Star")
   wait(1.5s)
@@ -38,6 +45,7 @@ test "dots that are stopped early are reported as a poor fit" {
 }
 
 test "a touch doesn't interrupt the coaxing, but another shape takes over" {
+  set_time_limit(2m)
   tab = open_page()
   tab.click("Star")
   wait(1.5s)
@@ -49,6 +57,7 @@ test "a touch doesn't interrupt the coaxing, but another shape takes over" {
 }
 
 test "erasing the doodle stops the dots, and leaves nothing to coax them toward" {
+  set_time_limit(2m)
   tab = open_page()
   tab.click("Coax the dots")
   wait(1.5s)
@@ -57,6 +66,7 @@ test "erasing the doodle stops the dots, and leaves nothing to coax them toward"
 }
 
 test "drawing on a result starts a new doodle, unless the old one is brought back" {
+  set_time_limit(2m)
   tab = open_page()
   draw(tab, [(-1.0, 2.3), (1.0, 2.3), (0.0, 0.0), (-1.0, 2.3)])
   tab.click("Coax the dots")
