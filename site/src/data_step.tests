@@ -83,3 +83,16 @@ test "forgetting pasted data deletes its pictures" {
   plot_pairs(tab, three_pairs)
   expect tile_titles(tab) == ["Original"]
 }
+
+test "the most dots that there's room for become a dolphin" {
+  set_time_limit(3m)
+  tab = open_page()
+  plot_pairs(
+    tab,
+    List.filled_by(2_000, i => "{i * 37 % 101}.123456789,{i * i % 89}.987654321").join("\n"),
+  )
+  figures = shown_figures(tab)
+  tab.click("Coax the dots")
+  let_dots_settle(tab)
+  expect tab.texts(css(".report b")) == ["2,000 of 2,000", "100%"] and shown_figures(tab) == figures
+}

@@ -1,6 +1,6 @@
 // The five summary figures, rounded exactly to the digits that the page shows.
 import ./dots { Dot, Scales, Step, decimal_text }
-import ./roots { is_nearest_root, nearest_root }
+import ./exact { divide_product, is_nearest_root, nearest_root }
 
 // Each figure counts its last displayed digit, so a mean of 54.26 is 5426. A spread is a sample
 // standard deviation, and the correlation is Pearson's, in thousandths.
@@ -101,7 +101,7 @@ fn strength(xy: i128, xx: i128, yy: i128) -> Int {
   claim is_nearest_root(result, 1_000_000 * xy * xy, xx * yy)
 
   // The square of xy may not fit in an i128, so this divides by one factor at a time.
-  partly_divided = (4_000_000 * xy).mul_div(xy, xx, :floor) else panic("xy² is at most xx · yy")
+  (partly_divided, _) = divide_product(xy, 4_000_000 * xy, xx)
   nearest_root(partly_divided, yy)
 }
 

@@ -12,6 +12,9 @@ import ./plane { Plane, Point, points_of, reach_for }
 // The farthest that a move takes a dot, as a share of the plot's reach. That's under a pixel.
 const stride_share = 0.0015
 
+// Checking more moves than this would slow the frames, so a larger cloud takes longer strides.
+const most_moves_a_round = 400
+
 // A dot that's this near to its goal has arrived, as far as the eye can tell.
 const arrived = 0.004
 
@@ -38,8 +41,8 @@ pub fn Herd.new(cloud: Cloud, take goals: List<Point>) -> Herd {
 
 pub fn Herd.is_settled(self) -> Bool { @idle_rounds >= patience }
 
-// Tries about as many moves as there are dots. Those that are far from their goals lead more of
-// them, or an outlier would take minutes to come in.
+// Tries a batch of moves. Dots that are far from their goals lead more of them, or an
+// outlier would take minutes to come in.
 pub fn Herd.play_round(edit self, edit cloud: Cloud) {
   claim are_alike(cloud, old cloud)
 
@@ -49,10 +52,11 @@ pub fn Herd.play_round(edit self, edit cloud: Cloud) {
   @note_progress(squared_gaps)
   if @is_settled() { return }
 
-  stride = stride_share * reach_for(points)
-  average = squared_gaps.sum() / F64(points.size)
+  moves = F64(min(points.size, most_moves_a_round))
+  stride = stride_share * reach_for(points) * F64(points.size) / moves
+  total = squared_gaps.sum()
   for leader, squared_gap in squared_gaps {
-    turns = (squared_gap / average + @rng.float()).to_int_clamped(0, points.size)
+    turns = (moves * squared_gap / total + @rng.float()).to_int_clamped(0, points.size)
     for _ in 0..turns {
       move = @propose(cloud, leader, stride) else continue
       if cloud.try_move(move) { @accepted += 1 } else { @refused += 1 }

@@ -1,4 +1,4 @@
-// Square roots of whole numbers, worked out exactly.
+// Exact arithmetic on whole numbers that are too large for a float to hold.
 
 // The whole number nearest to the square root of `top / bottom`. A half rounds up.
 pub spec fn is_nearest_root(root: Int, top: Int, bottom: Int) -> Bool {
@@ -26,6 +26,24 @@ fn floor_root(number: i128) -> i128 {
   higher = 2 * floor_root(number / 4) + 1
   if higher * higher <= number { higher } else { higher - 1 }
 }
+
+const limb = 1 << 24
+
+// The quotient and the remainder of `a * b / divisor`, even if the product wouldn't fit in an i128.
+// This is long multiplication, since `i128.mul_div` is too slow in a browser to call for each move.
+pub fn divide_product(a: i128, b: i128, divisor: i128) -> (i128, i128) {
+  require a >= 0, b >= 0, divisor >= 1
+  claim result.0 * divisor + result.1 == a * b
+  claim result.0 >= 0, 0 <= result.1 < divisor
+
+  if b == 0 { return (0, 0) }
+  (quotient, remainder) = divide_product(a, b / limb, divisor)
+  rest = remainder * limb + a * (b % limb)
+  (quotient * limb + rest / divisor, rest % divisor)
+}
+
+expect divide_product(i128(1) << 100, i128(1) << 100, (i128(1) << 100) - 1)
+  == ((i128(1) << 100) + 1, 1)
 
 expect nearest_root(4 * 624, 100) == 2
 expect nearest_root(4 * 625, 100) == 3
