@@ -1,4 +1,5 @@
 // Reads pairs of numbers as people paste them, from a spreadsheet, a CSV file or a textbook.
+import csv
 import unicode
 import ./dataset { Dataset }
 import ./dots { Coordinate, Dot, Places, Scale, Scales, max_coordinate, max_dots, min_dots }
@@ -30,7 +31,10 @@ type Row { line_number: Int, cells: List<Text> }
 pub fn read_pairs(text: Str) -> Dataset fails Problem {
   var rows = split_rows(text)
   (x_name, y_name) = take_heading(edit rows) else ("x", "y")
-  has_decimal_commas = text.has(';') or rows.any(row => row.cells.any(has_decimal_comma))
+
+  // Files are separated by semicolons in places where the comma is the decimal point.
+  has_semicolons = text.trim().lines().last() is some(line) and line.has(';')
+  has_decimal_commas = has_semicolons or rows.any(row => row.cells.any(has_decimal_comma))
 
   var xs = List<F64>(), ys = List<F64>()
   for row in rows {
@@ -61,9 +65,16 @@ fn split_rows(text: Str) -> List<Row> {
 
 fn split_cells(line: Str) -> List<Text> {
   bare = line.strip_prefix("(")?.strip_suffix(")") else line
-  separator = "\t;,".bytes.first_where(byte => bare.has(byte))
+  separators: [csv.Separator; 3] = ['\t', ';', ',']
+  separator = separators.first_where(byte => bare.has(byte))
     else return bare.words().list().map(word => "{word}")
-  bare.split_text("{Char(separator)}").list().map(cell => unicode.trim(cell).replace("\"", ""))
+
+  // A stray quote, as in a heading that gives inches, is taken as it is.
+  rows = csv.rows(bare, separator) catch _ {
+    [bare.split_text("{Char(separator)}").list().map(cell => "{cell}")]
+  }
+
+  rows.flatten().map(cell => "{unicode.trim(cell)}")
 }
 
 // The first row names the columns if neither of its cells could be a number.

@@ -25,10 +25,15 @@ test "pairs may be written in any of the usual ways" {
 
 test "a first row of words names the columns" {
   expect read_pairs("Age, 2nd test (%)\n1,2\n3,4\n7,9").title() == "2nd test (%) by Age"
+  expect read_pairs("\"Height, cm\",Age\n1,2\n3,4\n7,9").title() == "Age by Height, cm"
+  expect read_pairs("Height (\"),Age\n1,2\n3,4\n7,9").title() == "Age by Height (\")"
   expect read_pairs("1,2\n3,4\n7,9").title() == "y by x"
 }
 
 test "commas mark thousands unless one of them can't" {
+  expect pairs("\"1,200\",1\n\"15,000\",2\n3,5")[0] == "1200.000 1.00000"
+  expect pairs("Pay; gross\tAge\n1,200\t1\n15,000\t2\n3\t5")[0] == "1200.000 1.00000"
+  expect pairs("1,200;1\n15,000;2\n3;5")[0] == "1.20000 1.00000"
   expect pairs("1,200\t1\n15,000\t2\n1,000,000\t5")[0] == "1200.000 1.00000"
   expect pairs("1,200\t1\n15,000\t2\n0,125\t5")[0] == "1.20000 1.00000"
 }
