@@ -19,6 +19,11 @@ test "every stencil is a good fit for every large sample" {
   }
 }
 
+test "eighty dots are enough for a dolphin" {
+  var stage = Stage(cloud_of(List.filled_by(80, i => "{i % 10},{i / 10}").join("\n")))
+  expect coax_to_the_end(edit stage, Stencil.dolphin.doodle()).percent_covered >= 98
+}
+
 test "an upright target can't have a strong correlation, and its fit says so" {
   var stage = Stage(sample_cloud(2))
   fit = coax_to_the_end(edit stage, Stencil.target.doodle(), may_lean: false)

@@ -12,6 +12,9 @@ const max_distortion = 5.0
 // At this much crowding, dots are three times as close in two corners as in the other two.
 const max_crowding = 0.5
 
+// With fewer dots than this, full crowding would leave gaps in the sparse corners.
+const plenty_of_dots = 200.0
+
 // `spots` has a place on the doodle for each dot.
 pub data Pattern { doodle: Doodle, spots: List<Point> }
 
@@ -21,7 +24,8 @@ pub fn tailor(drawn: Doodle, dot_count: Size, correlation: F64, may_lean: Bool) 
   // The spots are spaced on a rough fitting, so that the stretch doesn't leave them uneven.
   rough = Moments.of(drawn.even_spots(400))
   fitted = drawn.map(point => rough.standardize(point))
-  crowding = crowding_for(fitted, correlation)
+  limit = max_crowding * min(F64(dot_count) / plenty_of_dots, 1.0).powi(2)
+  crowding = crowding_for(fitted, correlation).clamp(-limit, limit)
   spots = crowded_spots(fitted, dot_count, crowding).map(spot => rough.restore(spot))
 
   moments = Moments.of(spots)
