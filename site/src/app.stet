@@ -1,4 +1,5 @@
 import widgets/dialog
+import widgets/shortcuts
 import widgets/toasts
 import widgets/tooltips
 import ./controls { CoaxingStep, DrawingStep }
@@ -7,9 +8,22 @@ import ./gallery { Gallery }
 import ./lesson { Lesson }
 import ./plot { Plot }
 import ./report { Report }
+import ./sketchpad
+import ./studio
+
+const commands = [shortcuts.Command { id: "undo", label: "Undo", keys: "mod+z" }]
 
 view Page() {
-  <main on.paste={if not event.in_text_field { data_step.open_with(event.text) }}>
+  var listener = shortcuts.Listener()
+
+  <main
+    on.keydown={
+      if @listener.press(event, commands) is not none and sketchpad.history.can_undo() {
+        studio.undo()
+      }
+    }
+    on.paste={if not event.in_text_field { data_step.open_with(event.text) }}
+  >
     <header class="masthead">
       <h1>"Same Statistics, " <em>"Different Dolphin"</em></h1>
       <p>"Draw anything. The dots will follow, and the five figures won’t notice."</p>

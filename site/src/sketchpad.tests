@@ -11,7 +11,7 @@ test "strokes add up, and can be erased and undone" {
   tab.click("Erase the doodle")
   expect color_at(tab, 0.5, 2.3) != doodle_yellow and tab.is_disabled("Erase the doodle")
   tab.click("Undo")
-  tab.click("Undo")
+  tab.press("ctrl+z")
   expect color_at(tab, 0.5, 2.3) == doodle_yellow and color_at(tab, 2.3, -0.5) != doodle_yellow
 }
 
