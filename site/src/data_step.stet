@@ -45,13 +45,13 @@ live choices = if library.datasets.has(studio.dataset) {
 
 live choice: Int = @choices.find(studio.dataset) else panic("it's one of the choices")
 
-action forget() {
+action forget(dataset: Dataset) {
   skip if running
 
-  question = "Forget “{studio.dataset.title()}”?"
+  question = "Forget “{dataset.title()}”?"
   detail = "Its pictures will be deleted too."
   if await dialog.confirm(question, detail: detail, accept: "Forget", is_destructive: true) {
-    studio.forget_dataset()
+    studio.forget(dataset)
   }
 }
 
@@ -64,7 +64,7 @@ pub view DataStep() {
           class="ghost icon"
           aria-label="Forget this data"
           data-tip="Forget this data"
-          on.click={forget()}
+          on.click={forget(studio.dataset)}
         >
           <Icon name={icons.trash_2}/>
         </button>

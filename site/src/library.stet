@@ -1,5 +1,7 @@
 // The data that there is to choose from, and which of it was chosen last.
 import storage
+import ./album
+import ./cloud { are_alike }
 import ./dataset { Dataset }
 import ./samples { samples }
 
@@ -12,9 +14,15 @@ pub fn last_chosen() -> Dataset {
   @datasets.first_where(dataset => dataset == @chosen.value) else samples[0]
 }
 
-pub fn choose(dataset: Dataset) {
+pub fn choose(take dataset: Dataset) {
   if not @datasets.has(dataset) { @pasted.change(all => all.push(dataset)) }
   @chosen.set(dataset)
 }
 
-pub fn forget(dataset: Dataset) { @pasted.change(all => all.retain(other => other != dataset)) }
+// Its pictures go too, unless other data has the same figures and so shares its gallery.
+pub fn forget(dataset: Dataset) {
+  @pasted.change(all => all.retain(other => other != dataset))
+  original = dataset.cloud() else return
+  if @datasets.any(other => other.cloud() is some(twin) and are_alike(twin, original)) { return }
+  for picture in album.pictures_of(original) { album.remove(picture) }
+}

@@ -28,7 +28,7 @@ table excuse_for(ending: Ending, has_strays: Bool) -> Str {
   :stopped_early | _     => "The dots were stopped before they had settled."
   _              | false => "There aren’t enough dots for so much line."
   :upright       | true  => "The figures held the red dots back. Letting the doodle lean may help."
-  :leaning       | true  => "The figures held the red dots back, even with the doodle stretched to its limit."
+  :leaning       | true  => "The red dots found no way onto the lines that kept the figures."
 }
 
 // The picture as a rearrangement of `original`, or none if it's of other data or has been damaged.

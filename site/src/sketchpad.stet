@@ -24,8 +24,6 @@ pub var sketch = Sketch.of(:dolphin)
 pub var history = undo.History<Sketch>.new(max_steps: 100)
 var pen: Pen? = none
 
-pub live is_drawing = @pen is not none
-
 pub live lines = if @pen is some(pen) {
   Doodle { strokes: pen.earlier + [pen.stroke] }
 } else {

@@ -2,7 +2,6 @@
 import page
 import widgets/toasts
 import ./album
-import ./cloud { are_alike }
 import ./dataset { Dataset }
 import ./doodle { Doodle }
 import ./fit { Fit }
@@ -51,17 +50,9 @@ pub fn open(next: Dataset) {
   show_sketch()
 }
 
-pub fn forget_dataset() {
-  library.forget(@dataset)
-
-  // Data with the same figures shares a gallery.
-  is_shared =
-    library.datasets.any(other => other.cloud() is some(twin) and are_alike(twin, @original))
-  if not is_shared {
-    for picture in copy @pictures { album.remove(picture) }
-  }
-
-  open(library.datasets[0])
+pub fn forget(unwanted: Dataset) {
+  library.forget(unwanted)
+  if unwanted == @dataset { open(library.datasets[0]) }
 }
 
 pub fn coax() {
@@ -158,8 +149,8 @@ task tour {
 
   while not @pictures.is_empty() {
     position = @pictures.find_where(picture => picture.id == @shown_id)
-    next = @pictures.get(if position is some(index) { index + 1 } else { 0 })
-    morph_to(if next is some(picture) { :picture(picture) } else { :original })
+    next = if position is some(index) { index + 1 } else { 0 }
+    morph_to(if @pictures.get(next) is some(picture) { :picture(picture) } else { :original })
     await until not @is_moving
     await sleep(1.2s)
   }
