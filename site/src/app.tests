@@ -17,3 +17,10 @@ test "the page fits a phone, even with long names and figures" {
   plot_pairs(tab, "{"W".repeat(60)},{"M".repeat(60)}\n9e11,1e-9\n-9e11,2e-9\n-8e11,7e-9")
   expect not tab.overflows_horizontally(css("html, .figures"))
 }
+
+test "clicking and typing at random doesn't break the page" {
+  set_time_limit(3m)
+  tab = open_tab("/")
+  tab.set_frame_rate(10)
+  tab.run_random_steps(80)
+}

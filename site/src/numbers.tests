@@ -1,14 +1,9 @@
-import test_tabs { BrowserTab, css, wait }
-import ./page_helpers { headline, let_dots_settle, open_page, plot_pairs, shown_figures, tile }
+import test_tabs { css, wait }
+import ./page_helpers {
+  download, headline, let_dots_settle, open_page, plot_pairs, shown_figures, tile,
+}
 
 with test_tabs
-
-fn download(tab: BrowserTab) -> Text {
-  tab.click("Numbers")
-  tab.click("Download CSV")
-  tab.click("Close")
-  tab.downloads().last()?.text() else panic("there was a download")
-}
 
 // Works out the figures as a spreadsheet would, with none of the page's own code.
 fn spreadsheet_figures(file: Str) -> List<Text> {

@@ -53,3 +53,11 @@ pub fn plot_pairs(tab: BrowserTab, text: Str) {
   tab.paste("Pairs", text)
   tab.click("Plot them")
 }
+
+// The dots that are on the plot, as CSV.
+pub fn download(tab: BrowserTab) -> Text {
+  tab.click("Numbers")
+  tab.click("Download CSV")
+  tab.click("Close")
+  tab.downloads().last()?.text() else panic("there was a download")
+}
