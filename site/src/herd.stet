@@ -9,8 +9,13 @@ import ./cloud { Cloud, Move, Shift, are_alike }
 import ./dots { Coordinate, Dot }
 import ./plane { Plane, Point, points_of, reach_for }
 
-// The farthest that a move takes a dot, as a share of the plot's reach. That's under a pixel.
+// The farthest that a move takes a dot at first, as a share of the plot's reach. That's under a
+// pixel.
 const stride_share = 0.0015
+
+// In a thin cloud, most of each slide is wasted along its length. So strides lengthen as the rounds
+// go by, up to this many times, or such a cloud would take too long to watch.
+const most_haste = 6.0
 
 // Checking more moves than this would slow the frames, so a larger cloud takes longer strides.
 const most_moves_a_round = 400
@@ -21,11 +26,16 @@ const arrived = 0.004
 // The herd gives up once this many rounds have gone by without getting 1% nearer.
 const patience = 30
 
+// Dots that are nearly in a line can go on gaining a little for a long time, so it stops here
+// anyway.
+const most_rounds = 600
+
 pub type Herd {
   // The dot at each index heads for the goal at that index.
   goals: List<Point>,
   rng: Rng,
   best_distance: F64 = F64.infinity(),
+  rounds: Int = 0,
   idle_rounds: Int = 0,
   pub readonly accepted: Int = 0,
   pub readonly refused: Int = 0,
@@ -39,7 +49,7 @@ pub fn Herd.new(cloud: Cloud, take goals: List<Point>) -> Herd {
   herd
 }
 
-pub fn Herd.is_settled(self) -> Bool { @idle_rounds >= patience }
+pub fn Herd.is_settled(self) -> Bool { @idle_rounds >= patience or @rounds >= most_rounds }
 
 // Tries a batch of moves. Dots that are far from their goals lead more of them, or an
 // outlier would take minutes to come in.
@@ -52,8 +62,10 @@ pub fn Herd.play_round(edit self, edit cloud: Cloud) {
   @note_progress(squared_gaps)
   if @is_settled() { return }
 
+  @rounds += 1
+  haste = min(1.0 + (F64(@rounds) / 200.0).powi(2), most_haste)
   moves = F64(min(points.size, most_moves_a_round))
-  stride = stride_share * reach_for(points) * F64(points.size) / moves
+  stride = stride_share * haste * reach_for(points) * F64(points.size) / moves
   total = squared_gaps.sum()
   for leader, squared_gap in squared_gaps {
     turns = (moves * squared_gap / total + @rng.float()).to_int_clamped(0, points.size)

@@ -60,6 +60,20 @@ test "a morph keeps the figures in every frame, and ends on its target without a
   expect points_of(original).all(end => last_points.any(last => (end - last).length() < 0.02))
 }
 
+test "a thin cloud of a few dots, most of them in one place, doesn't take too long" {
+  var stage = Stage(cloud_of("0,0\n1,0\n1,1\n2,-5\n2,-4\n" + "2,-5\n".repeat(6)))
+  wedge = Doodle { strokes: [[vec2(1.24, 1.14), vec2(-2.06, -0.7), vec2(-0.6, 1.84)]] }
+
+  // The wedge rises and the data falls steeply, which is more than leaning is allowed to make up.
+  expect coax_to_the_end(edit stage, wedge).has_strays()
+}
+
+test "dots that are nearly in a line don't creep for ever" {
+  var stage = Stage(cloud_of("0,0\n1,0\n1,1\n-10,-9"))
+  sliver = Doodle { strokes: [[vec2(0.0, -0.02), vec2(0.02, 0.06), vec2(0.0, 0.0)]] }
+  expect coax_to_the_end(edit stage, sliver).verdict() == :poor
+}
+
 test "any scribble over any data comes to rest" (
   pairs: List<(i8, i8)>,
   corners: List<(i8, i8)>,
