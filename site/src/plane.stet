@@ -52,7 +52,7 @@ pub data Tick { key label: Text, position: F64 }
 // The round numbers to mark on an axis, leaving out any that would crowd a corner.
 pub fn Axis.ticks(self, reach: F64) -> List<Tick> {
   half_span = (F64(@spread) * reach * 0.84).to_int() else panic("a plot's span fits in an Int")
-  gap = round_gap(half_span / 3)
+  gap = round_gap(half_span / 4)
   places = max(@scale.places - gap.ilog10(), 0)
   var ticks = List<Tick>()
   for multiple in (@mean - half_span).ceil_div(gap)..=(@mean + half_span).floor_div(gap) {
