@@ -48,6 +48,7 @@ The proofs say nothing of a call that panics or never ends.
 - Stretching includes a diagonal stretch to suit the correlation, which can be switched off. Neither stretch goes beyond five to one, so a correlation very near 1 or -1 gives a poor fit.
 - A dot is on a line if it's within 0.06 of a spread, and it covers the line for 0.12 around it.
 - Each set of figures has its own gallery, since a morph between two sets would change them.
+- The dots stop when they arrive, when they get no nearer, or after about ten seconds. A morph then ends on the saved dots exactly.
 - Stop here saves the dots as they are, with their verdict. Choosing something else while they creep saves nothing. A doodle that hasn't been coaxed isn't kept after a reload.
 - Only the five figures are kept, so a coaxed exam score can go over 100.
 

@@ -19,6 +19,7 @@ test "pasted pairs are plotted with their figures, and are still there after a r
     == ["Mean of x", "Mean of y", "Spread of x", "Spread of y", "Correlation"]
   expect tab.texts(css(".x-name, .y-name, .dot-count")) == ["Age →", "↑ Score", "3 dots"]
   expect tab.texts(css(".y-tick")) == ["0", "20", "40", "60"]
+  expect tab.attribute(css(".x-tick", text: "3"), "style")?.contains("left: 70%") == true
   expect tab.attribute(css(".y-tick", text: "40"), "style")?.contains("bottom: 60%") == true
   for (x, y) in [(-1.0, 1.0), (0.0, -1.0), (1.0, 0.0)] { expect color_at(tab, x, y) == dot_green }
 }
@@ -48,6 +49,12 @@ test "each set of data has its own gallery, and switching abandons any coaxing" 
   make_picture(tab, "Dolphin")
   expect headline(tab) == "Dolphin: poor fit" and tab.texts(css(".flag")) == ["Poor fit"]
   expect tab.is_visible("There aren’t enough dots for so much line.")
+
+  // Each of the 11 dots covers at least 0.24 of an outline that's about 14 long.
+  reported = tab.texts(css(".report b"))
+  expect reported[0] == "11 of 11"
+  expect reported[1].replace("%", "").to_int() is some(17..=25)
+
   tab.click("Star")
   tab.type("Data", "0")
   wait(10s)
@@ -82,6 +89,19 @@ test "forgetting pasted data deletes its pictures" {
   expect tab.count(css("option")) == 4
   plot_pairs(tab, three_pairs)
   expect tile_titles(tab) == ["Original"]
+}
+
+test "data with the same figures shares a gallery, which outlasts forgetting one set" {
+  set_time_limit(2m)
+  tab = open_page()
+  plot_pairs(tab, three_pairs)
+  make_picture(tab, "Star")
+  plot_pairs(tab, "1,30\n2,50\n3,10")
+  expect tile_titles(tab) == ["Original", "Star"]
+  tab.click("Forget this data")
+  tab.click("Forget")
+  tab.type("Data", "4")
+  expect tile_titles(tab) == ["Original", "Star"]
 }
 
 test "the most dots that there's room for become a dolphin" {

@@ -56,6 +56,19 @@ test "a touch doesn't interrupt the coaxing, but another shape takes over" {
   expect headline(tab) == "Heart: good fit"
 }
 
+test "the moves are counted, and switching the lean starts the coaxing over" {
+  tab = open_page()
+  tab.click("Coax the dots")
+  wait(2.25s)
+
+  // A second of creeping has 60 rounds of 300 moves.
+  (accepted, rest) = tab.texts(css(".tally"))[0].cut(' ')
+  expect accepted.replace(",", "").to_int() is some(16_000..=20_000)
+  expect rest == "accepted, 0 refused"
+  tab.click("Lean it to suit the correlation")
+  expect headline(tab) == "Shifting and stretching…"
+}
+
 test "erasing the doodle stops the dots, and leaves nothing to coax them toward" {
   set_time_limit(2m)
   tab = open_page()
