@@ -1,7 +1,7 @@
 // A cloud is a set of dots whose number and figures can't change. Its fields can only be written
 // here, so every move that the page makes has to get past `try_move`.
 import ./dots { Dot, Scales, max_dots, min_dots }
-import ./figures { Figures, Totals, adds_up, describes }
+import ./figures { Figures, Totals, are_figures_of, sums_of }
 
 pub type Cloud {
   pub readonly dots: List<Dot>,
@@ -11,13 +11,22 @@ pub type Cloud {
 }
   claim min_dots <= @dots.size <= max_dots
   // The figures are those of the dots where they are now.
-  claim adds_up(@totals, @dots)
-  claim @totals.figures(@scales) == @figures
-  claim describes(@figures, @totals, @scales)
-  claim every method { are_alike(old self, self) }
+  claim @totals.sums() == sums_of(@dots)
+  claim are_figures_of(@figures, @dots, @scales)
+  claim every method { holds_still(old self, self) }
+
+// What the claims mean by "nothing has changed but where the dots are". The code asks `are_alike`
+// instead, so that one slip can't weaken both the check and the rule.
+pub spec fn holds_still(before: Cloud, after: Cloud) -> Bool {
+  after.dots.size == before.dots.size
+    and after.scales == before.scales
+    and after.figures == before.figures
+}
 
 // Whether two clouds have as many dots, and display the same five figures.
 pub fn are_alike(one: Cloud, other: Cloud) -> Bool {
+  claim result == holds_still(one, other)
+
   one.dots.size == other.dots.size and one.scales == other.scales and one.figures == other.figures
 }
 
@@ -32,7 +41,7 @@ pub fn Cloud.of(dots: [Dot], scales: Scales) -> Cloud? {
 
 // Makes a cloud of other dots, if there are as many of them and they have the same figures.
 pub fn Cloud.rearranged(self, dots: [Dot]) -> Cloud? {
-  claim if result is some(cloud) { cloud.dots == dots and are_alike(cloud, self) }
+  claim if result is some(cloud) { cloud.dots == dots and holds_still(self, cloud) }
 
   other = try Cloud.of(dots, @scales)
   if are_alike(other, self) { other } else { none }

@@ -16,26 +16,41 @@ pub data Totals {
   xy: i128 = 0,
 }
 
-pub spec fn adds_up(totals: Totals, dots: [Dot]) -> Bool {
-  totals.count == dots.size
-    and totals.x == dots.sum(dot => dot.x)
-    and totals.y == dots.sum(dot => dot.y)
-    and totals.xx == dots.sum(dot => dot.x * dot.x)
-    and totals.yy == dots.sum(dot => dot.y * dot.y)
-    and totals.xy == dots.sum(dot => dot.x * dot.y)
+// The same sums for claims, where numbers have no limit.
+pub spec data Sums { count: Int, x: Int, y: Int, xx: Int, yy: Int, xy: Int }
+
+pub spec fn Totals.sums(self) -> Sums {
+  Sums { count: @count, x: @x, y: @y, xx: @xx, yy: @yy, xy: @xy }
+}
+
+pub spec fn sums_of(dots: [Dot]) -> Sums {
+  Sums {
+    count: dots.size,
+    x: dots.sum(dot => dot.x),
+    y: dots.sum(dot => dot.y),
+    xx: dots.sum(dot => dot.x * dot.x),
+    yy: dots.sum(dot => dot.y * dot.y),
+    xy: dots.sum(dot => dot.x * dot.y),
+  }
+}
+
+// Whether someone who worked out all five figures from these dots would get these digits. The rules
+// are stated by this, and it calls none of the page's own code.
+pub spec fn are_figures_of(figures: Figures, dots: [Dot], scales: Scales) -> Bool {
+  describes(figures, sums_of(dots), scales)
 }
 
 // The textbook's formulas, multiplied out: each figure is within half a digit of its true value.
-pub spec fn describes(figures: Figures, totals: Totals, scales: Scales) -> Bool {
-  n = totals.count
+pub spec fn describes(figures: Figures, sums: Sums, scales: Scales) -> Bool {
+  n = sums.count
   (step_x, step_y) = (scales.x.step, scales.y.step)
-  xx = n * totals.xx - totals.x * totals.x
-  yy = n * totals.yy - totals.y * totals.y
-  xy = n * totals.xy - totals.x * totals.y
+  xx = n * sums.xx - sums.x * sums.x
+  yy = n * sums.yy - sums.y * sums.y
+  xy = n * sums.xy - sums.x * sums.y
   strength = if xy < 0 { -figures.correlation } else { figures.correlation }
 
-  is_nearest(figures.mean_x, totals.x, n * step_x)
-    and is_nearest(figures.mean_y, totals.y, n * step_y)
+  is_nearest(figures.mean_x, sums.x, n * step_x)
+    and is_nearest(figures.mean_y, sums.y, n * step_y)
     and is_nearest_root(figures.spread_x, xx, n * (n - 1) * step_x * step_x)
     and is_nearest_root(figures.spread_y, yy, n * (n - 1) * step_y * step_y)
     and is_nearest_root(strength, 1_000_000 * xy * xy, xx * yy)
@@ -46,7 +61,7 @@ spec fn is_nearest(whole: Int, top: Int, bottom: Int) -> Bool {
 }
 
 pub fn Totals.of(dots: [Dot]) -> Totals {
-  claim adds_up(result, dots)
+  claim result.sums() == sums_of(dots)
 
   var totals = Totals { count: dots.size }
   for dot in dots { totals.swap(Dot { x: 0, y: 0 }, dot) }
@@ -64,7 +79,7 @@ pub fn Totals.swap(edit self, gone: Dot, added: Dot) {
 
 // Returns none if either column has one value throughout, since there's then no correlation.
 pub fn Totals.figures(self, scales: Scales) -> Figures? {
-  claim if result is some(figures) { describes(figures, self, scales) }
+  claim if result is some(figures) { describes(figures, @sums(), scales) }
   claim (result is none) == (@count < 2 or @count * @xx <= @x * @x or @count * @yy <= @y * @y)
 
   // These are the sums of squares and products about the means, times the number of dots.

@@ -5,7 +5,7 @@
 // they were. So only rounding to the grid can disturb a figure, and the cloud refuses a move if it
 // does.
 import random { Rng }
-import ./cloud { Cloud, Move, Shift, are_alike }
+import ./cloud { Cloud, Move, Shift, holds_still }
 import ./dots { Coordinate, Dot }
 import ./plane { Plane, Point, points_of, reach_for }
 
@@ -54,7 +54,7 @@ pub fn Herd.is_settled(self) -> Bool { @idle_rounds >= patience or @rounds >= mo
 // Tries a batch of moves. Dots that are far from their goals lead more of them, or an
 // outlier would take minutes to come in.
 pub fn Herd.play_round(edit self, edit cloud: Cloud) {
-  claim are_alike(cloud, old cloud)
+  claim holds_still(old cloud, cloud)
 
   points = points_of(cloud)
   @trade_goals(points, 10)

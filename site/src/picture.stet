@@ -1,6 +1,6 @@
 // The result of coaxing, and an account of how it went.
 import json { Json }
-import ./cloud { Cloud, are_alike }
+import ./cloud { Cloud, holds_still }
 import ./doodle { Doodle }
 import ./dots { Dot, Scales }
 import ./fit { Fit }
@@ -33,7 +33,10 @@ table excuse_for(ending: Ending, has_strays: Bool) -> Str {
 
 // The picture as a rearrangement of `original`, or none if it's of other data or has been damaged.
 pub fn Picture.cloud(self, original: Cloud) -> Cloud? {
-  claim if result is some(cloud) { cloud.dots == @dots and are_alike(cloud, original) }
+  claim if result is some(cloud) { cloud.dots == @dots and holds_still(original, cloud) }
+
+  // The same dots on another grid are other numbers.
+  claim if result is not none { @scales == original.scales }
 
   if @scales == original.scales { original.rearranged(@dots) } else { none }
 }

@@ -1,6 +1,7 @@
 // The dots on the plot, and what they're in the middle of doing.
-import ./cloud { Cloud, are_alike }
+import ./cloud { Cloud, are_alike, holds_still }
 import ./doodle { Doodle }
+import ./figures { are_figures_of }
 import ./herd { Herd }
 import ./plane { Plane, points_of }
 import ./tailor { Pattern, tailor }
@@ -22,8 +23,10 @@ pub type Stage {
   rounds_due: F64 = 0.0,
 }
   // In every frame, there are as many dots as were given, and they have the same five figures.
-  claim are_alike(@cloud, @original)
-  claim if @activity is :morphing(target, _) { are_alike(target, @original) }
+  claim holds_still(@original, @cloud)
+  claim if @activity is :morphing(target, _) { holds_still(@original, target) }
+  // So a student who checks the dots of any frame gets the figures that the data began with.
+  claim are_figures_of(@original.figures, @cloud.dots, @original.scales)
   claim every method { @original == old @original }
 
 pub fn Stage.new(original: Cloud) -> Stage {
