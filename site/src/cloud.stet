@@ -33,6 +33,11 @@ pub fn are_alike(one: Cloud, other: Cloud) -> Bool {
 // Returns none if there are too few dots or too many, or they have no correlation.
 pub fn Cloud.of(dots: [Dot], scales: Scales) -> Cloud? {
   claim if result is some(cloud) { cloud.dots == dots and cloud.scales == scales }
+  claim every figures: Figures {
+    if min_dots <= dots.size <= max_dots and are_figures_of(figures, dots, scales) {
+      result?.figures == figures
+    }
+  }
 
   if not (min_dots <= dots.size <= max_dots) { return none }
   totals = Totals.of(dots)
@@ -42,6 +47,8 @@ pub fn Cloud.of(dots: [Dot], scales: Scales) -> Cloud? {
 // Makes a cloud of other dots, if there are as many of them and they have the same figures.
 pub fn Cloud.rearranged(self, dots: [Dot]) -> Cloud? {
   claim if result is some(cloud) { cloud.dots == dots and holds_still(self, cloud) }
+  claim (result is not none)
+    == (dots.size == @dots.size and are_figures_of(@figures, dots, @scales))
 
   other = try Cloud.of(dots, @scales)
   if are_alike(other, self) { other } else { none }
@@ -53,46 +60,51 @@ pub data Shift { index: Size, to: Dot }
 pub data Move { first: Shift, second: Shift, third: Shift }
   where first.index != second.index and second.index != third.index and first.index != third.index
 
-spec fn after_move(dot: Dot, index: Int, move: Move) -> Dot {
-  if index == move.first.index { return move.first.to }
-  if index == move.second.index { return move.second.to }
-  if index == move.third.index { move.third.to } else { dot }
+spec fn after_move(dots: [Dot], move: Move) -> [Dot] {
+  require max(move.first.index, max(move.second.index, move.third.index)) < dots.size
+
+  dots
+    .with_item_at(move.first.index, move.first.to)
+    .with_item_at(move.second.index, move.second.to)
+    .with_item_at(move.third.index, move.third.to)
 }
 
-// Makes the move only if all five figures would still match to the displayed digits.
+// Makes the move just when all five figures would still match to the displayed digits.
 pub fn Cloud.try_move(edit self, move: Move) -> Bool {
   require max(move.first.index, max(move.second.index, move.third.index)) < @dots.size
-  claim if result {
-    every i, dot in old @dots { @dots[i] == after_move(dot, i, move) }
-  }
-
-  claim if not result { identical(self, old self) }
+  claim result == are_figures_of(@figures, after_move(old @dots, move), @scales)
+  claim if result { @dots == after_move(old @dots, move) } else { identical(self, old self) }
 
   var totals = @totals
   totals.swap(@dots[move.first.index], move.first.to)
   totals.swap(@dots[move.second.index], move.second.to)
   totals.swap(@dots[move.third.index], move.third.to)
+  proof {
+    once = @dots.with_item_at(move.first.index, move.first.to)
+    sums_after(@dots, move.first)
+    sums_after(once, move.second)
+    sums_after(once.with_item_at(move.second.index, move.second.to), move.third)
+    prove totals.sums() == sums_of(after_move(@dots, move))
+  }
+
   if totals.figures(@scales) != @figures { return false }
 
-  place(edit @dots, move.first)
-  place(edit @dots, move.second)
-  place(edit @dots, move.third)
+  @dots[move.first.index] = move.first.to
+  @dots[move.second.index] = move.second.to
+  @dots[move.third.index] = move.third.to
   @totals = totals
   true
 }
 
-fn place(edit dots: List<Dot>, shift: Shift) {
+// Moving a dot takes its old terms out of the sums, and puts its new ones in.
+proof fn sums_after(dots: [Dot], shift: Shift) {
   require shift.index < dots.size
-  spec gone = old dots[shift.index]
-  spec to = shift.to
-  claim dots.sum(dot => dot.x) == (old dots).sum(dot => dot.x) + to.x - gone.x
-  claim dots.sum(dot => dot.y) == (old dots).sum(dot => dot.y) + to.y - gone.y
-  claim dots.sum(dot => dot.x * dot.x)
-    == (old dots).sum(dot => dot.x * dot.x) + to.x * to.x - gone.x * gone.x
-  claim dots.sum(dot => dot.y * dot.y)
-    == (old dots).sum(dot => dot.y * dot.y) + to.y * to.y - gone.y * gone.y
-  claim dots.sum(dot => dot.x * dot.y)
-    == (old dots).sum(dot => dot.x * dot.y) + to.x * to.y - gone.x * gone.y
 
-  dots[shift.index] = shift.to
+  (before, after) = (sums_of(dots), sums_of(dots.with_item_at(shift.index, shift.to)))
+  (gone, to) = (dots[shift.index], shift.to)
+  claim after.x == before.x + to.x - gone.x
+  claim after.y == before.y + to.y - gone.y
+  claim after.xx == before.xx + to.x * to.x - gone.x * gone.x
+  claim after.yy == before.yy + to.y * to.y - gone.y * gone.y
+  claim after.xy == before.xy + to.x * to.y - gone.x * gone.y
 }

@@ -1,6 +1,6 @@
 // The five summary figures, rounded exactly to the digits that the page shows.
 import ./dots { Dot, Scales, Step, decimal_text }
-import ./exact { divide_product, is_nearest_root, nearest_root }
+import ./exact { divide_product, is_nearest_root, nearest_root, only_one_root }
 
 // Each figure counts its last displayed digit, so a mean of 54.26 is 5426. A spread is a sample
 // standard deviation, and the correlation is Pearson's, in thousandths.
@@ -42,6 +42,7 @@ pub spec fn are_figures_of(figures: Figures, dots: [Dot], scales: Scales) -> Boo
 
 // The textbook's formulas, multiplied out: each figure is within half a digit of its true value.
 pub spec fn describes(figures: Figures, sums: Sums, scales: Scales) -> Bool {
+  opaque
   n = sums.count
   (step_x, step_y) = (scales.x.step, scales.y.step)
   xx = n * sums.xx - sums.x * sums.x
@@ -49,15 +50,46 @@ pub spec fn describes(figures: Figures, sums: Sums, scales: Scales) -> Bool {
   xy = n * sums.xy - sums.x * sums.y
   strength = if xy < 0 { -figures.correlation } else { figures.correlation }
 
-  is_nearest(figures.mean_x, sums.x, n * step_x)
+  n >= 2
+    and xx > 0
+    and yy > 0
+    and is_nearest(figures.mean_x, sums.x, n * step_x)
     and is_nearest(figures.mean_y, sums.y, n * step_y)
     and is_nearest_root(figures.spread_x, xx, n * (n - 1) * step_x * step_x)
     and is_nearest_root(figures.spread_y, yy, n * (n - 1) * step_y * step_y)
     and is_nearest_root(strength, 1_000_000 * xy * xy, xx * yy)
 }
 
+// A half rounds away from zero.
 spec fn is_nearest(whole: Int, top: Int, bottom: Int) -> Bool {
-  -bottom <= 2 * (whole * bottom - top) <= bottom
+  excess = 2 * (whole * bottom - top)
+  if top >= 0 { -bottom < excess <= bottom } else { -bottom <= excess < bottom }
+}
+
+// The rounding leaves no choice, even at a half.
+proof fn only_one_answer(one: Figures, other: Figures, sums: Sums, scales: Scales) {
+  require describes(one, sums, scales), describes(other, sums, scales)
+
+  about describes(one, sums, scales), describes(other, sums, scales)
+  claim one == other
+
+  n = sums.count
+  (xx, yy) = (n * sums.xx - sums.x * sums.x, n * sums.yy - sums.y * sums.y)
+  xy = n * sums.xy - sums.x * sums.y
+  only_one_nearest(one.mean_x, other.mean_x, sums.x, n * scales.x.step)
+  only_one_nearest(one.mean_y, other.mean_y, sums.y, n * scales.y.step)
+  only_one_root(one.spread_x, other.spread_x, xx, n * (n - 1) * scales.x.step * scales.x.step)
+  only_one_root(one.spread_y, other.spread_y, yy, n * (n - 1) * scales.y.step * scales.y.step)
+  if xy < 0 {
+    only_one_root(-one.correlation, -other.correlation, 1_000_000 * xy * xy, xx * yy)
+  } else {
+    only_one_root(one.correlation, other.correlation, 1_000_000 * xy * xy, xx * yy)
+  }
+}
+
+proof fn only_one_nearest(one: Int, other: Int, top: Int, bottom: Int) {
+  require is_nearest(one, top, bottom), is_nearest(other, top, bottom)
+  claim one == other
 }
 
 pub fn Totals.of(dots: [Dot]) -> Totals {
@@ -80,6 +112,7 @@ pub fn Totals.swap(edit self, gone: Dot, added: Dot) {
 // Returns none if either column has one value throughout, since there's then no correlation.
 pub fn Totals.figures(self, scales: Scales) -> Figures? {
   claim if result is some(figures) { describes(figures, @sums(), scales) }
+  claim every figures: Figures { (result == figures) == describes(figures, @sums(), scales) }
   claim (result is none) == (@count < 2 or @count * @xx <= @x * @x or @count * @yy <= @y * @y)
 
   // These are the sums of squares and products about the means, times the number of dots.

@@ -3,6 +3,7 @@ import json { Json }
 import ./cloud { Cloud, holds_still }
 import ./doodle { Doodle }
 import ./dots { Dot, Scales }
+import ./figures { are_figures_of }
 import ./fit { Fit }
 
 pub type Ending is Json = leaning | upright | stopped_early
@@ -36,7 +37,10 @@ pub fn Picture.cloud(self, original: Cloud) -> Cloud? {
   claim if result is some(cloud) { cloud.dots == @dots and holds_still(original, cloud) }
 
   // The same dots on another grid are other numbers.
-  claim if result is not none { @scales == original.scales }
+  claim (result is not none)
+    == (@scales == original.scales
+      and @dots.size == original.dots.size
+      and are_figures_of(original.figures, @dots, @scales))
 
   if @scales == original.scales { original.rearranged(@dots) } else { none }
 }
