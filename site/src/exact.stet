@@ -31,6 +31,14 @@ pub fn nearest_root(quadrupled: i128, bottom: i128) -> Int {
   Int((floor_root(quadrupled / bottom) + 1) / 2)
 }
 
+// The square root of `top / bottom`, rounded down.
+pub fn floor_root_of_ratio(top: i128, bottom: i128) -> i128 {
+  require top >= 0, bottom >= 1
+  claim every least: Size { (result >= least) == (top >= bottom * least * least) }
+
+  floor_root(top / bottom)
+}
+
 fn floor_root(number: i128) -> i128 {
   require number >= 0
   claim result >= 0, result * result <= number < (result + 1) * (result + 1)

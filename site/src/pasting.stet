@@ -2,7 +2,8 @@
 import csv
 import unicode
 import ./dataset { Dataset }
-import ./dots { Coordinate, Dot, Places, Scale, Scales, max_coordinate, max_dots, min_dots }
+import ./digits { places_for }
+import ./dots { Coordinate, Dot, Scale, Scales, max_coordinate, max_dots, min_dots }
 
 pub type Problem =
   | not_a_pair(line_number: Int)
@@ -46,8 +47,11 @@ pub fn read_pairs(text: Str) -> Dataset fails Problem {
   if rows.size < min_dots { fail Problem.too_few(rows.size) }
   if rows.size > max_dots { fail Problem.too_many(rows.size) }
   scales = Scales { x: scale_for(xs), y: scale_for(ys) }
-  dots =
-    List.filled_by(xs.size, i => Dot { x: on_grid(xs[i], scales.x), y: on_grid(ys[i], scales.y) })
+  dots = List.filled_by(xs.size, i => Dot {
+    x: on_grid(xs[i], scales.x.decimals()),
+    y: on_grid(ys[i], scales.y.decimals()),
+  })
+
   dataset = Dataset { x_name, y_name, scales, dots }
   if dataset.cloud() is none { fail Problem.no_spread }
   dataset
@@ -103,7 +107,7 @@ fn read_number(cell: Str, line_number: Int, has_decimal_commas: Bool) -> F64 fai
   if cell.is_empty() { fail Problem.not_a_pair(line_number) }
   number = parse_number(cell, has_decimal_commas)
     else fail Problem.not_a_number(line_number, cell.first_bytes(max_quoted_bytes))
-  if number.abs() > F64(max_coordinate) { fail Problem.too_large(line_number) }
+  if number.abs().round() > F64(max_coordinate) { fail Problem.too_large(line_number) }
   number
 }
 
@@ -114,7 +118,7 @@ fn scale_for(numbers: [F64]) -> Scale {
   var room = 12
   while shifted(largest, room) > F64(max_coordinate) { room -= 1 }
 
-  places = min(places_for(spread_of(numbers)), room)
+  places = places_for(numbers.map(number => on_grid(number, room)), room)
   var decimals = min(places + 3, room)
   while decimals < room and numbers.any(number => number.round_to(decimals) != number) {
     decimals += 1
@@ -123,19 +127,8 @@ fn scale_for(numbers: [F64]) -> Scale {
   Scale { places, step: 10.pow(decimals - places) }
 }
 
-// Figures have two decimals, none if the spread is in the thousands, and for a spread below one,
-// enough to show three of its digits.
-fn places_for(spread: F64) -> Places {
-  if spread >= 1000.0 { 0 } else { (2.0 - spread.log10().floor()).to_int_clamped(2, 12) }
-}
-
-fn spread_of(numbers: [F64]) -> F64 {
-  mean = numbers.sum() / F64(numbers.size)
-  (numbers.sum(number => (number - mean).powi(2)) / F64(numbers.size - 1)).sqrt()
-}
-
 fn shifted(number: F64, decimals: Int) -> F64 { (number * 10.0.powi(decimals)).round() }
 
-fn on_grid(number: F64, scale: Scale) -> Coordinate {
-  shifted(number, scale.decimals()).to_int() else panic("the scale was chosen to fit")
+fn on_grid(number: F64, decimals: Int) -> Coordinate {
+  shifted(number, decimals).to_int() else panic("the scale was chosen to fit")
 }

@@ -1,3 +1,5 @@
+import ./dots { decimal_text }
+
 fn pairs(text: Str) -> List<Text> fails Problem {
   dataset = read_pairs(text)
   dataset.dots.map(dot => {
@@ -43,8 +45,54 @@ test "the figures have digits to suit the size of the spread" {
     == ["0.00200", "20000", "0.00100", "10000", "0.500"]
 }
 
+// The spread that's displayed for a column, whose numbers are separated by spaces.
+fn shown_spread(column: Str) -> Text? fails Problem {
+  lines = column.words().list().map(word => "{word} {word}")
+  shown = try (figures(lines.join("\n")) catch :no_spread { none })
+  expect shown[2] == shown[3]
+  shown[2]
+}
+
+test shown_spread {
+  "0.3 1.3 2.3"                            => "1.00"
+  "0 0.999999 1.999998"                    => "1.000"
+  "0.1 0.2 0.3"                            => "0.100"
+  "0 0.099999 0.199998"                    => "0.1000"
+  "0 999.999 1999.998"                     => "1000.00"
+  "0.3 1000.3 2000.3"                      => "1000"
+  // The figures have no more decimals than a column keeps.
+  "1e-12 2e-12 3e-12"                      => "0.000000000001"
+  "9999999997 9999999998 9999999999"       => "1.00"
+  "99999999997 99999999998 99999999999"    => "1.0"
+  "999999999997 999999999998 999999999999" => "1"
+  // This spread would show as 0.
+  "1e11 1e11 1e11 1e11 100000000001"       => none
+}
+
+test "the decimals change just at a power of ten, wherever the column lies" (middle: i32) {
+  // These count millionths. Three evenly spaced numbers have their spacing as their spread.
+  (edge, places_below, places_from) = each(
+    (1_000, 6, 5),
+    (100_000, 4, 3),
+    (1_000_000, 3, 2),
+    (10_000_000, 2, 2),
+    (1_000_000_000, 2, 0),
+  )
+  for (spread, places) in [(edge - 1, places_below), (edge, places_from), (edge + 1, places_from)] {
+    lines = [-1, 0, 1].map(side => "{decimal_text(middle + side * spread, 6)} {side}")
+    expect read_pairs(lines.join("\n")).scales.x.places == places
+  }
+}
+
+test "a number can be anything that rounds to less than a trillion" {
+  expect pairs("999999999999.4 1\n-999999999999.4 2\n0 4")[..2]
+    == ["999999999999 1.00000", "-999999999999 2.00000"]
+  expect read_pairs("1 2\n3 4\n999999999999.5 1") fails Problem.too_large(3)
+}
+
 test "long decimals are kept, up to twelve digits" {
   expect pairs("1.23456789 0.333333333333333\n5 20\n9 7")[0] == "1.23456789 0.3333333333"
+  expect pairs("0.0123456789016 1\n0.05 2\n0.09 4")[0] == "0.012345678902 1.00000"
 }
 
 test "each mistake is reported with its line" {
@@ -57,6 +105,7 @@ test "each mistake is reported with its line" {
   expect read_pairs("1,2\nNaN,4\n5,6") fails Problem.not_a_number(2, "NaN")
   expect read_pairs("1,2\n3,4\n5,-1e12") fails Problem.too_large(3)
   expect read_pairs("1,2\n1,4\n1,6") fails Problem.no_spread
+  expect read_pairs("2,1\n4,1\n6,1") fails Problem.no_spread
   expect read_pairs("1,2\n3,5\n".repeat(1_000) + "4,4") fails Problem.too_many(2_001)
   expect read_pairs("1,2\n3,5\n".repeat(1_000)).dots.size == 2_000
 }
