@@ -10,6 +10,7 @@ pub fn Dataset.title(self) -> Text { "{@y_name} by {@x_name}" }
 // Returns none unless the dots can be plotted, which takes a spread that shows on each axis.
 pub fn Dataset.cloud(self) -> Cloud? {
   claim if result is some(cloud) { cloud.dots == @dots and cloud.scales == @scales }
+
   // The plot divides by the spreads.
   claim if result is some(cloud) { cloud.figures.spread_x > 0 and cloud.figures.spread_y > 0 }
 

@@ -43,6 +43,7 @@ fn whole_spread(column: [Coordinate]) -> i128 {
   var sum: i128 = 0, squares: i128 = 0
   for at, number in column {
     invariant sum == column[..at].sum() and squares == column[..at].sum(it => it * it)
+
     sum += number
     squares += i128(number) * number
   }

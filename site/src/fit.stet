@@ -1,6 +1,5 @@
 // Judges how well dots fit a doodle. It goes only by where they are, and not by where they were
 // meant to go.
-import json { Json }
 import ./doodle { Doodle }
 import ./plane { Point }
 
@@ -13,7 +12,13 @@ type Percent = Int where 0 <= it <= 100
 
 // Both measures are needed. A few dots can all be on the lines and show nothing, and a blob can
 // cover every line and show nothing either.
-pub data Fit is Json { dot_count: u16, dots_on_lines: u16, percent_covered: Percent }
+// Other files can only get one by measuring.
+pub type Fit {
+  pub readonly dot_count: Size,
+  pub readonly dots_on_lines: Size,
+  pub readonly percent_covered: Percent,
+}
+  claim @dot_count >= 1 and @dots_on_lines <= @dot_count
 
 pub table Verdict | title: Str {
   good            | "Good fit"
@@ -22,13 +27,18 @@ pub table Verdict | title: Str {
 }
 
 pub fn Fit.of(points: [Point], doodle: Doodle) -> Fit {
-  covered = doodle.even_spots(400).count(spot => {
+  require points.size >= 1
+  claim result.dot_count == points.size
+
+  // A saved doodle may have been damaged, and have no lines.
+  spots: List<Point> = if doodle.length() > 0.0 { doodle.even_spots(400) } else { [] }
+  covered = spots.count(spot => {
     points.any(point => (point - spot).length() <= covering_distance)
   })
 
   Fit {
-    dot_count: u16(points.size),
-    dots_on_lines: u16(doodle.touches(points, on_line_distance).count(is_on => is_on)),
+    dot_count: points.size,
+    dots_on_lines: doodle.touches(points, on_line_distance).count(is_on => is_on),
     percent_covered: covered / 4,
   }
 }
@@ -39,6 +49,9 @@ const rough_percent = 70
 pub fn Fit.verdict(self) -> Verdict {
   claim (result == :good) == (10 * @dots_on_lines >= 9 * @dot_count and @percent_covered >= 90)
   claim (result == :poor) == (10 * @dots_on_lines < 7 * @dot_count or @percent_covered < 70)
+
+  // Nobody is told that a picture has come out when most of its dots are astray.
+  claim if 2 * @dots_on_lines <= @dot_count { result == :poor }
 
   if @reaches(good_percent) { :good } else if @reaches(rough_percent) { :rough } else { :poor }
 }
@@ -54,9 +67,11 @@ fn Fit.reaches(self, percent: Percent) -> Bool {
   @has_on_lines(percent) and @percent_covered >= percent
 }
 
-fn Fit.has_on_lines(self, percent: Percent) -> Bool {
-  100 * Int(@dots_on_lines) >= percent * Int(@dot_count)
-}
+fn Fit.has_on_lines(self, percent: Percent) -> Bool { 100 * @dots_on_lines >= percent * @dot_count }
 
 // Whether too many dots are off the lines for the fit to be good.
-pub fn Fit.has_strays(self) -> Bool { not @has_on_lines(good_percent) }
+pub fn Fit.has_strays(self) -> Bool {
+  claim result == (10 * @dots_on_lines < 9 * @dot_count)
+
+  not @has_on_lines(good_percent)
+}

@@ -31,3 +31,9 @@ test "dots that run beside a line fit poorly, though they cover it" {
 test "a blob that hasn't been coaxed fits every stencil poorly" (stencil: Stencil) {
   expect Fit.of(points_of(sample_cloud(0)), stencil.doodle()).verdict() == :poor
 }
+
+test "nothing fits a doodle that has no lines" {
+  doodle = each(Doodle {}, Doodle { strokes: [[], [vec2(0.1, 0.0), vec2(0.1, 0.0)]] })
+  expect Fit.of(row_of_dots(3, 0.2, 0.0), doodle)
+    == Fit { dot_count: 3, dots_on_lines: 0, percent_covered: 0 }
+}

@@ -3,6 +3,7 @@ import browser
 import icons { Icon }
 import ./cloud { Cloud }
 import ./painter { Painter }
+import ./picture { Picture }
 import ./plane { points_of, reach_for }
 import ./studio
 
@@ -25,20 +26,7 @@ pub view Gallery() {
         is_current={studio.subject is :original}
         on.pick={studio.visit(:original)}
       ></Tile>
-      for picture in studio.pictures {
-        cloud = picture.cloud(studio.original) else continue
-        verdict = picture.fit.verdict()
-        <Tile
-          title={picture.title}
-          cloud={cloud}
-          is_current={studio.shown_id == picture.id}
-          on.pick={studio.visit(:picture(picture))}
-        >
-          if verdict != :good {
-            <span class="flag" class.poor={verdict == :poor}>{verdict.title}</span>
-          }
-        </Tile>
-      }
+      for picture in studio.pictures { <PictureTile picture={picture}/> }
     </ul>
     <p class="muted">
       if studio.pictures.is_empty() {
@@ -48,6 +36,25 @@ pub view Gallery() {
       }
     </p>
   </section>
+}
+
+view PictureTile(picture: Picture) {
+  // This is live so that a picture isn't measured again whenever another is saved.
+  live exhibit = picture.exhibit(studio.original)
+
+  shown = @exhibit else return
+  verdict = shown.fit.verdict()
+
+  <Tile
+    title={picture.title}
+    cloud={shown.cloud}
+    is_current={studio.shown_id == picture.id}
+    on.pick={studio.visit(:picture(shown))}
+  >
+    if verdict != :good {
+      <span class="flag" class.poor={verdict == :poor}>{verdict.title}</span>
+    }
+  </Tile>
 }
 
 view Tile(title: Str, cloud: Cloud, is_current: Bool, children: view(), on.pick) {

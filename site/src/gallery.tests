@@ -1,6 +1,6 @@
 import test_tabs { BrowserTab, becomes_true, css, wait }
 import ./page_helpers {
-  headline, let_dots_settle, make_picture, open_page, shown_figures, tile, tile_titles,
+  headline, let_dots_settle, make_picture, open_page, plot_pairs, shown_figures, tile, tile_titles,
 }
 
 with test_tabs
@@ -70,4 +70,25 @@ test "two tabs that coax at the same time each keep their picture" {
   for tab in [one, other] {
     expect becomes_true(2s, () => tile_titles(tab).sorted() == ["Original", "Smile", "Target"])
   }
+}
+
+// An earlier version saved a fit with each picture. This one's is false, since the line is only on
+// one of the dots.
+const flattering_picture = """
+  \{"id":"old","title":"Old","made_at":"2027-01-01T00:00:00Z","ending":"leaning",
+  "scales":\{"x":\{"places":2,"step":1000},"y":\{"places":2,"step":1000}},
+  "dots":[\{"x":100000,"y":3000000},\{"x":200000,"y":5000000},\{"x":300000,"y":1000000}],
+  "doodle":\{"strokes":[[\{"x":0,"y":1},\{"x":0,"y":2}]]},
+  "fit":\{"dot_count":3,"dots_on_lines":3,"percent_covered":100}}
+  """
+
+test "a picture that was saved with a fit is still shown, and is judged by its dots" {
+  tab = open_page()
+  plot_pairs(tab, "1,50\n2,10\n3,30")
+  tab.store_file("pictures/old", flattering_picture.bytes)
+  tab.reload()
+  tab.click(tile("Old"))
+  let_dots_settle(tab)
+  expect headline(tab) == "Old: poor fit" and tab.texts(css(".flag")) == ["Poor fit"]
+  expect tab.texts(css(".report b")) == ["1 of 3", "12%"]
 }

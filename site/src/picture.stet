@@ -5,10 +5,11 @@ import ./doodle { Doodle }
 import ./dots { Dot, Scales }
 import ./figures { are_figures_of }
 import ./fit { Fit }
+import ./plane { points_of }
 
 pub type Ending is Json = leaning | upright | stopped_early
 
-pub data Picture is Json {
+pub data Picture {
   key id: Text,
   title: Text,
   made_at: Moment,
@@ -16,13 +17,33 @@ pub data Picture is Json {
   dots: List<Dot>,
   // This is the doodle after it was shifted and stretched.
   doodle: Doodle,
-  fit: Fit,
   ending: Ending,
 }
 
+pub Picture is Json { removed = ["fit"] }
+
+// A picture that's ready to be shown. Its fit isn't saved, since then it could disagree with it.
+pub type Exhibit { pub readonly picture: Picture, pub readonly cloud: Cloud, pub readonly fit: Fit }
+  claim @cloud.dots == @picture.dots and @cloud.scales == @picture.scales
+  claim @fit == Fit.of(points_of(@cloud), @picture.doodle)
+  claim @fit.dot_count == @picture.dots.size
+
+// Returns none if the picture doesn't belong in the gallery of `original`.
+pub fn Picture.exhibit(self, original: Cloud) -> Exhibit? {
+  claim (result is none) == (@cloud(original) is none)
+  claim if result is some(exhibit) {
+    identical(exhibit.picture, self) and holds_still(original, exhibit.cloud)
+  }
+
+  cloud = try @cloud(original)
+  Exhibit { picture: self, cloud, fit: Fit.of(points_of(cloud), @doodle) }
+}
+
 // Why the fit isn't good, or none if it is.
-pub fn Picture.excuse(self) -> Str? {
-  if @fit.verdict() == :good { none } else { excuse_for(@ending, @fit.has_strays()) }
+pub fn Exhibit.excuse(self) -> Str? {
+  claim (result is none) == (@fit.verdict() == :good)
+
+  if @fit.verdict() == :good { none } else { excuse_for(@picture.ending, @fit.has_strays()) }
 }
 
 table excuse_for(ending: Ending, has_strays: Bool) -> Str {

@@ -1,3 +1,4 @@
+import vectors { vec2 }
 import ./helpers { cloud_of, sample_cloud }
 
 fn picture_of(cloud: Cloud) -> Picture {
@@ -8,7 +9,6 @@ fn picture_of(cloud: Cloud) -> Picture {
     scales: cloud.scales,
     dots: cloud.dots.reversed(),
     doodle: Doodle {},
-    fit: Fit { dot_count: 11, dots_on_lines: 0, percent_covered: 0 },
     ending: :leaning,
   }
 }
@@ -27,4 +27,19 @@ test "a picture of data in other units doesn't count, though it has the same dig
   tenfold_smaller = cloud_of(each("0.1,5\n0.2,1\n0.4,3", "1,0.5\n2,0.1\n4,0.3"))
   expect tenfold_smaller.dots == original.dots and tenfold_smaller.figures == original.figures
   expect picture_of(tenfold_smaller).cloud(original) is none
+}
+
+test "a picture's fit is measured from its own dots and doodle" {
+  // On the plot, the original's dots are at (-1, 1), (0, -1) and (1, 0), and the picture's are at
+  // (-1, 0), (0, 1) and (1, -1). The doodle joins the last two.
+  original = cloud_of("1,50\n2,10\n3,30")
+  doodle = Doodle { strokes: [[vec2(0.0, 1.0), vec2(1.0, -1.0)]] }
+  picture = Picture { ..picture_of(cloud_of("1,30\n2,50\n3,10")), doodle }
+  fit = picture.exhibit(original)?.fit else panic("they have the same figures")
+  expect (fit.dot_count, fit.dots_on_lines, fit.percent_covered) == (3, 2, 10)
+}
+
+test "a doodle that's been damaged in any way can still be measured" (doodle: Doodle) {
+  original = sample_cloud(3)
+  expect Picture { ..picture_of(original), doodle }.exhibit(original) is not none
 }

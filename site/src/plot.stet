@@ -21,7 +21,7 @@ type Overlay = nothing | sketch(Doodle) | goal(Doodle) | result(Doodle)
 live overlay: Overlay = match (studio.stage.doodle(), studio.subject) {
   (some(doodle), _) => :goal(doodle)
   (none, :sketch) => :sketch(sketchpad.lines)
-  (none, :picture(picture)) if not studio.is_moving => :result(picture.doodle)
+  (none, :picture(shown)) if not studio.is_moving => :result(shown.picture.doodle)
   else => :nothing
 }
 

@@ -2,7 +2,7 @@
 import icons { Icon }
 import widgets/dialog
 import ./fit { Verdict }
-import ./picture { Picture }
+import ./picture { Exhibit, Picture }
 import ./sketchpad
 import ./studio
 
@@ -16,11 +16,11 @@ live headline: Text = match (studio.stage.activity, studio.subject) {
     "Ready to coax"
   }
   (:resting, :original) => "The original data"
-  (:resting, :picture(picture)) => "{picture.title}: {picture.fit.verdict().title.lower_ascii()}"
+  (:resting, :picture(shown)) => "{shown.picture.title}: {shown.fit.verdict().title.lower_ascii()}"
 }
 
 live verdict: Verdict? = match studio.subject {
-  :picture(picture) if not studio.is_moving => picture.fit.verdict()
+  :picture(shown) if not studio.is_moving => shown.fit.verdict()
   else => none
 }
 
@@ -48,23 +48,25 @@ pub view Report() {
           <b>"Coax the dots"</b> "."
         </p>
         :original => <p>"Every dot is back where it began. The five figures never moved."</p>
-        :picture(picture) => <FitReport key={picture.id} picture={picture}/>
+        :picture(shown) => <FitReport exhibit={shown}/>
       }
     }
   </section>
 }
 
-view FitReport(picture: Picture) {
-  fit = picture.fit
+view FitReport(exhibit: Exhibit) {
+  fit = exhibit.fit
 
   <p>
-    <b>"{Int(fit.dots_on_lines).with_commas()} of {Int(fit.dot_count).with_commas()}"</b>
+    <b>"{fit.dots_on_lines.with_commas()} of {fit.dot_count.with_commas()}"</b>
     " dots are on the lines, and "
     <b>"{fit.percent_covered}%"</b>
     " of the doodle has a dot nearby."
   </p>
-  if picture.excuse() is some(excuse) { <p>{excuse}</p> }
-  if not studio.is_touring { <PictureButtons picture={picture}/> }
+  if exhibit.excuse() is some(excuse) { <p>{excuse}</p> }
+  if not studio.is_touring {
+    <PictureButtons key={exhibit.picture.id} picture={exhibit.picture}/>
+  }
 }
 
 view PictureButtons(picture: Picture) {

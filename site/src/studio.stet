@@ -4,14 +4,13 @@ import widgets/toasts
 import ./album
 import ./dataset { Dataset }
 import ./doodle { Doodle }
-import ./fit { Fit }
 import ./library
-import ./picture { Ending, Picture, unused_title }
-import ./plane { Point, points_of }
+import ./picture { Ending, Exhibit, Picture, unused_title }
+import ./plane { Point }
 import ./sketchpad { Sketch }
 import ./stage { Stage }
 
-pub type Subject = sketch | original | picture(Picture)
+pub type Subject = sketch | original | picture(Exhibit)
 
 pub var dataset = library.last_chosen()
 pub live original = @dataset.cloud() else panic("the library has only data that can be plotted")
@@ -23,7 +22,7 @@ pub var may_lean = true
 pub var is_touring = false
 
 pub live cloud = @stage.cloud
-pub live shown_id: Text? = if @subject is :picture(picture) { picture.id } else { none }
+pub live shown_id: Text? = if @subject is :picture(shown) { shown.picture.id } else { none }
 pub live is_moving = @stage.activity is not :resting
 pub live is_coaxing = @stage.activity is :tailoring(_, _, _) | :creeping(_, _)
 
@@ -81,12 +80,17 @@ fn finish(doodle: Doodle, ending: Ending) {
     scales: @cloud.scales,
     dots: @cloud.dots,
     doodle,
-    fit: Fit.of(points_of(@cloud), doodle),
     ending,
   }
 
   album.save(picture)
-  @subject = :picture(picture)
+  @subject = subject_for(picture)
+}
+
+fn subject_for(picture: Picture) -> Subject {
+  :picture(
+    picture.exhibit(@original) else panic("it was made from this data, or is in its gallery")
+  )
 }
 
 // Stops the dots where they are, and lays the doodle over them as it was drawn.
@@ -129,14 +133,8 @@ pub fn visit(destination: Subject) {
 }
 
 fn morph_to(destination: Subject) {
-  target = if destination is :picture(picture) {
-    picture.cloud(@original) else return
-  } else {
-    @original
-  }
-
   @subject = destination
-  @stage.morph_to(target)
+  @stage.morph_to(if destination is :picture(exhibit) { exhibit.cloud } else { @original })
 }
 
 pub fn toggle_tour() {
@@ -150,7 +148,7 @@ task tour {
   while not @pictures.is_empty() {
     position = @pictures.find_where(picture => picture.id == @shown_id)
     next = if position is some(index) { index + 1 } else { 0 }
-    morph_to(if @pictures.get(next) is some(picture) { :picture(picture) } else { :original })
+    morph_to(if @pictures.get(next) is some(picture) { subject_for(picture) } else { :original })
     await until not @is_moving
     await sleep(1.2s)
   }
@@ -161,7 +159,7 @@ task tour {
 pub fn rename(picture: Picture, title: Str) {
   renamed = Picture { ..picture, title }
   album.save(renamed)
-  if @shown_id == picture.id { @subject = :picture(renamed) }
+  if @shown_id == picture.id { @subject = subject_for(renamed) }
 }
 
 pub action delete(picture: Picture) {
