@@ -56,8 +56,19 @@ pub fn Doodle.length(self) -> F64 { @segments().sum(segment => segment.length())
 
 // For each point, whether it's within `distance` of a line.
 pub fn Doodle.touches(self, points: [Point], distance: F64) -> List<Bool> {
-  segments = @segments()
-  points.map(point => segments.any(segment => segment.distance_to(point) <= distance))
+  // Each segment only looks at the points that are above or below it.
+  order = List.filled_by(points.size, i => i).sorted_by(i => points[i].x)
+  var are_touching = List.filled(points.size, false)
+  for segment in @segments() {
+    left = min(segment.from.x, segment.to.x) - distance
+    right = max(segment.from.x, segment.to.x) + distance
+    for i in order[order.partition_point(i => points[i].x < left)..] {
+      if points[i].x > right { break }
+      if segment.distance_to(points[i]) <= distance { are_touching[i] = true }
+    }
+  }
+
+  are_touching
 }
 
 pub fn Doodle.even_spots(self, count: Size) -> List<Point> { @spots(count, _ => 1.0) }

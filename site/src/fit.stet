@@ -32,8 +32,13 @@ pub fn Fit.of(points: [Point], doodle: Doodle) -> Fit {
 
   // A saved doodle may have been damaged, and have no lines.
   spots: List<Point> = if doodle.length() > 0.0 { doodle.even_spots(400) } else { [] }
+
+  // A whole gallery is measured as it opens, so each spot only looks at the dots above or below it.
+  across = points.sorted_by(point => point.x)
   covered = spots.count(spot => {
-    points.any(point => (point - spot).length() <= covering_distance)
+    from = across.partition_point(point => point.x < spot.x - covering_distance)
+    to = across.partition_point(point => point.x <= spot.x + covering_distance)
+    across[from..to].any(point => (point - spot).length() <= covering_distance)
   })
 
   Fit {
