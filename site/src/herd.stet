@@ -11,7 +11,7 @@ import ./plane { Plane, Point, points_of, reach_for }
 
 // The farthest that a move takes a dot at first, as a share of the plot's reach. That's under a
 // pixel.
-const stride_share = 0.0015
+const first_stride_share = 0.0015
 
 // In a thin cloud, most of each slide is wasted along its length. So strides lengthen as the rounds
 // go by, up to this many times, or such a cloud would take too long to watch.
@@ -63,9 +63,8 @@ pub fn Herd.play_round(edit self, edit cloud: Cloud) {
   if @is_settled() { return }
 
   @rounds += 1
-  haste = min(1.0 + (F64(@rounds) / 200.0).powi(2), most_haste)
   moves = F64(min(points.size, most_moves_a_round))
-  stride = stride_share * haste * reach_for(points) * F64(points.size) / moves
+  stride = stride_share_in(@rounds, points.size) * reach_for(points)
   total = squared_gaps.sum()
   for leader, squared_gap in squared_gaps {
     turns = (moves * squared_gap / total + @rng.float()).to_int_clamped(0, points.size)
@@ -74,6 +73,12 @@ pub fn Herd.play_round(edit self, edit cloud: Cloud) {
       if cloud.try_move(move) { @accepted += 1 } else { @refused += 1 }
     }
   }
+}
+
+// The farthest that a move takes a dot in this round, as a share of the plot's reach.
+fn stride_share_in(round: Int, dot_count: Size) -> F64 {
+  haste = min(1.0 + (F64(round) / 200.0).powi(2), most_haste)
+  first_stride_share * haste * max(F64(dot_count) / F64(most_moves_a_round), 1.0)
 }
 
 // Lets pairs of dots swap goals wherever that shortens their journeys.

@@ -1,3 +1,4 @@
+import vectors { vec2 }
 import ./helpers { cloud_of, sample_cloud }
 import ./stencils { Stencil }
 import ./tailor { tailor }
@@ -59,4 +60,38 @@ test "the herd gives up if the dots are held on a line, or at the grid's edge" {
   var cloud = cloud_of(each("1,2\n2,4\n3,6\n4,8\n".repeat(4), edge))
   var herd = herd_toward(:heart, cloud)
   expect settle(edit herd, edit cloud) > 0.1
+}
+
+test "strides start at 0.15% of the plot's reach, and grow to six times that" {
+  (round, dot_count, share) = each(
+    (1, 3, 0.0015),
+    (1, 400, 0.0015),
+    (200, 400, 0.003),
+    (450, 400, 0.009),
+    (600, 400, 0.009),
+    (1, 2_000, 0.0075),
+    (600, 2_000, 0.045),
+  )
+  expect stride_share_in(round, dot_count).is_near(share, 1e-6)
+}
+
+test "the moves of the first round and the last keep to their strides" {
+  // These dots' ellipse is a circle, on which every move is a stride over √2.
+  var cloud = cloud_of("0,0\n200,0\n100,100")
+  before = points_of(cloud)
+  var herd = Herd(cloud, before.map(point => point * -1.0))
+  (rounds_played, share) = each((0, 0.0015), (599, 0.009))
+  herd.rounds = rounds_played
+  herd.play_round(edit cloud)
+  for i, after in points_of(cloud) {
+    each_move = (after - before[i]).length() / F64(herd.accepted)
+    expect each_move.is_near(share * 2.5 / 2.0.sqrt(), 2e-5)
+  }
+}
+
+test "dots that can get no nearer give up after half a second's rounds" {
+  // They can't all move to the right, since that would move the mean.
+  var cloud = sample_cloud(3)
+  var herd = Herd(cloud, points_of(cloud).map(point => point + vec2(1.0, 0.0)))
+  expect settle(edit herd, edit cloud).is_near(1.0, 1e-3) and herd.rounds == 30
 }

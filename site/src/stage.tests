@@ -74,6 +74,26 @@ test "dots that are nearly in a line don't creep for ever" {
   expect coax_to_the_end(edit stage, sliver).verdict() == :poor
 }
 
+// Lets the dots creep or morph until they rest, and returns how long that took.
+fn seconds_to_rest(edit stage: Stage) -> F64 {
+  for frames in 0..1_000 {
+    if stage.activity is :resting { return F64(frames) / 60.0 }
+    _ = stage.advance(1.0 / 60.0)
+  }
+
+  panic("the dots never came to rest")
+}
+
+test "dots stop at once if they've arrived, and in ten seconds anyway" {
+  sliver = Doodle { strokes: [[vec2(0.0, -0.02), vec2(0.02, 0.06), vec2(0.0, 0.0)]] }
+  var stage = Stage(cloud_of("0,0\n1,0\n1,1\n-10,-9"))
+  stage.morph_to(copy stage.original)
+  expect seconds_to_rest(edit stage) < 0.02
+  stage.coax(sliver, true)
+  _ = stage.advance(1.2)
+  expect seconds_to_rest(edit stage).is_near(10.0, 0.05)
+}
+
 test "any scribble over any data comes to rest" (
   pairs: List<(i8, i8)>,
   corners: List<(i8, i8)>,

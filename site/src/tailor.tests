@@ -31,3 +31,27 @@ test "a nearly level line isn't blown up to fill the plot" {
   line = Doodle { strokes: [[vec2(-1.0, 1.0), vec2(0.0, each(1.0, 1.01)), vec2(1.0, 1.0)]] }
   expect tailor(line, 50, 0.0, true).spots.all(spot => spot.y.abs() < 0.1)
 }
+
+fn side(corners: [Point], from: Int, to: Int) -> F64 { (corners[to] - corners[from]).length() }
+
+test "a thin box is stretched along an axis by up to five to one" {
+  // A box has equal spreads once it's square.
+  (thinness, expected) = each((2.0, 2.0), (9.0, 5.0), (100.0, 5.0))
+  is_tall = each(false, true)
+  size = if is_tall { vec2(1.0, 2.0 * thinness) } else { vec2(thinness, 2.0) }
+  corners = tailor(box.map(point => point.times(size)), 400, 0.0, false).doodle.strokes[0]
+  (width, height) = (side(corners, 0, 1), side(corners, 1, 2))
+  stretch = thinness * if is_tall { width / height } else { height / width }
+  expect stretch.is_near(expected, 0.1) and stretch < 5.000001
+}
+
+test "a diamond is stretched along a diagonal by up to five to one" {
+  diamond = Doodle {
+    strokes: [[vec2(0.0, -1.0), vec2(1.0, 0.0), vec2(0.0, 1.0), vec2(-1.0, 0.0), vec2(0.0, -1.0)]],
+  }
+
+  // A correlation of r takes a stretch of √((1 + r) / (1 - r)). Eight dots are hardly crowded.
+  (correlation, stretch) = each((0.92, 4.9), (0.93, 5.0), (1.0, 5.0), (-1.0, 0.2))
+  corners = tailor(diamond, 8, correlation, true).doodle.strokes[0]
+  expect (side(corners, 0, 1) / side(corners, 1, 2)).is_near(stretch, stretch / 200.0)
+}
