@@ -6,10 +6,14 @@ import ./controls { CoaxingStep, DrawingStep }
 import ./data_step { DataStep }
 import ./gallery { Gallery }
 import ./lesson { Lesson }
+import ./library
 import ./plot { Plot }
 import ./report { Report }
 import ./sketchpad
 import ./studio
+
+// Forgetting data deletes its pictures, and can't be undone.
+claim before library.forget(_) { dialog.confirm returned true }
 
 const commands = [shortcuts.Command { id: "undo", label: "Undo", keys: "mod+z" }]
 

@@ -44,12 +44,17 @@ pub fn Stage.coax(edit self, drawn: Doodle, may_lean: Bool) {
 // shrink the spreads on the way.
 pub fn Stage.morph_to(edit self, target: Cloud) {
   require are_alike(target, @original)
+  claim @activity is :morphing(goal, _) and goal == target
 
   @activity = :morphing(target, Herd(@cloud, points_of(target)))
 }
 
 // Leaves the dots where they are.
-pub fn Stage.stop(edit self) { @activity = :resting }
+pub fn Stage.stop(edit self) {
+  claim @activity is :resting and @cloud == old @cloud
+
+  @activity = :resting
+}
 
 // The doodle that the dots are being coaxed toward, where it is now.
 pub fn Stage.doodle(self) -> Doodle? {
@@ -63,6 +68,19 @@ pub fn Stage.doodle(self) -> Doodle? {
 
 // Lets some time pass. If that finishes the coaxing, it returns the tailored doodle.
 pub fn Stage.advance(edit self, seconds: F64) -> Doodle? {
+  // A morph keeps its target, and ends on those very dots.
+  claim if old @activity is :morphing(target, _) {
+    if @activity is :morphing(goal, _) {
+      goal == target
+    } else {
+      @activity is :resting and @cloud == target
+    }
+  }
+
+  // Only coaxing gives a result to save, and only as it ends.
+  claim (result is not none) == (old @activity is :creeping(_, _) and @activity is :resting)
+  claim if old @activity is :resting { identical(self, old self) }
+
   if edit @activity is :tailoring(_, pattern, progress) {
     progress += seconds / tailoring_seconds
     if progress >= 1.0 {

@@ -26,6 +26,10 @@ pub live shown_id: Text? = if @subject is :picture(shown) { shown.picture.id } e
 pub live is_moving = @stage.activity is not :resting
 pub live is_coaxing = @stage.activity is :tailoring(_, _, _) | :creeping(_, _)
 
+// The dots on the plot are of the data that's chosen, and a report is about those very dots.
+tested claim @stage.original == @original
+tested claim if @subject is :picture(shown) and not @is_moving { @cloud == shown.cloud }
+
 task animate {
   run while @is_moving
 

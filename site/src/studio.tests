@@ -1,6 +1,7 @@
 import test_tabs { css, wait }
 import ./page_helpers {
-  color_at, doodle_yellow, dot_green, draw, headline, let_dots_settle, open_page, shown_figures,
+  color_at, doodle_yellow, dot_green, download, draw, headline, let_dots_settle, open_page,
+  shown_figures, tile, tile_titles,
 }
 
 with test_tabs
@@ -44,6 +45,32 @@ test "dots that are stopped early are reported as a poor fit" {
   expect tab.is_visible("The dots were stopped before they had settled.")
 }
 
+test "stopping early saves the dots just as they are, with their verdict" {
+  set_time_limit(2m)
+  tab = open_page()
+  at_first = download(tab)
+  tab.click("Star")
+  wait(1.5s)
+  tab.click("Stop here")
+  (stopped, reported) = (download(tab), tab.texts(css(".report p")))
+  tab.reload()
+  tab.click(tile("Star"))
+  let_dots_settle(tab)
+  expect download(tab) == stopped and stopped != at_first
+  expect tab.texts(css(".report p")) == reported
+}
+
+test "choosing something else while the dots creep saves nothing" {
+  set_time_limit(2m)
+  tab = open_page()
+  tab.click("Star")
+  wait(1.5s)
+  expect headline(tab) == "Creeping…"
+  tab.click(each(tile("Original"), "Undo", "Erase the doodle"))
+  wait(12s)
+  expect tile_titles(tab) == ["Original"]
+}
+
 test "a touch doesn't interrupt the coaxing, but another shape takes over" {
   set_time_limit(2m)
   tab = open_page()
@@ -53,7 +80,7 @@ test "a touch doesn't interrupt the coaxing, but another shape takes over" {
   expect headline(tab) == "Creeping…"
   tab.click("Heart")
   let_dots_settle(tab)
-  expect headline(tab) == "Heart: good fit"
+  expect headline(tab) == "Heart: good fit" and tile_titles(tab) == ["Original", "Heart"]
 }
 
 test "the moves are counted, and switching the lean starts the coaxing over" {
