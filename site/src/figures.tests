@@ -1,4 +1,4 @@
-import ./dots { Scale, max_coordinate, max_dots }
+import ./dots { Coordinate, Scale, max_coordinate, max_dots }
 
 const hundredths = Scales { x: Scale { places: 2, step: 1 }, y: Scale { places: 2, step: 1 } }
 
@@ -31,6 +31,27 @@ test "the most dots, as far apart as they can be, don't overflow" {
   far = max_coordinate
   corners = List.filled_by(max_dots, i => if i % 2 == 0 { (far, far) } else { (-far, -far) })
   expect shown(corners) == ["0.00", "0.00", "10002500937.88", "10002500937.88", "1.000"]
+}
+
+test "the most dots don't overflow, however they lean" (pattern: List<Dot>) {
+  far = max_coordinate
+  repeated = pattern + [Dot { x: far, y: -far }, Dot { x: -far, y: far }]
+  totals = Totals.of(List.filled_by(max_dots, i => repeated[i % repeated.size]))
+  expect totals.figures(hundredths)?.correlation is some(-1_000..=1_000)
+}
+
+test "each figure is written with its own axis's decimals, and reads back as itself" (
+  digits: [Coordinate; 5],
+  scales: Scales,
+) {
+  [mean_x, mean_y, spread_x, spread_y, correlation] = digits
+  figures = Figures { mean_x, mean_y, spread_x, spread_y, correlation }
+  (x, y) = (scales.x.places, scales.y.places)
+  places: [Int; 5] = [x, y, x, y, 3]
+  for i, text in figures.texts(scales) {
+    decimals = text.cut('.').1 else ""
+    expect text.replace(".", "").to_int() == digits[i] and decimals.size == places[i]
+  }
 }
 
 test "the figures agree with the two-pass formulas in floats" (pairs: List<(i16, i16)>) {
