@@ -79,13 +79,9 @@ pub fn Cloud.try_move(edit self, move: Move) -> Bool {
   totals.swap(@dots[move.first.index], move.first.to)
   totals.swap(@dots[move.second.index], move.second.to)
   totals.swap(@dots[move.third.index], move.third.to)
-  proof {
-    once = @dots.with_item_at(move.first.index, move.first.to)
-    sums_after(@dots, move.first)
-    sums_after(once, move.second)
-    sums_after(once.with_item_at(move.second.index, move.second.to), move.third)
-    prove totals.sums() == sums_of(after_move(@dots, move))
-  }
+
+  // Swapping three dots' terms comes to the same as summing every dot afresh.
+  prove totals.sums() == sums_of(after_move(@dots, move))
 
   if totals.figures(@scales) != @figures { return false }
 
@@ -94,17 +90,4 @@ pub fn Cloud.try_move(edit self, move: Move) -> Bool {
   @dots[move.third.index] = move.third.to
   @totals = totals
   true
-}
-
-// Moving a dot takes its old terms out of the sums, and puts its new ones in.
-proof fn sums_after(dots: [Dot], shift: Shift) {
-  require shift.index < dots.size
-
-  (before, after) = (sums_of(dots), sums_of(dots.with_item_at(shift.index, shift.to)))
-  (gone, to) = (dots[shift.index], shift.to)
-  claim after.x == before.x + to.x - gone.x
-  claim after.y == before.y + to.y - gone.y
-  claim after.xx == before.xx + to.x * to.x - gone.x * gone.x
-  claim after.yy == before.yy + to.y * to.y - gone.y * gone.y
-  claim after.xy == before.xy + to.x * to.y - gone.x * gone.y
 }

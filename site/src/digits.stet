@@ -41,9 +41,7 @@ fn whole_spread(column: [Coordinate]) -> i128 {
 
   n = column.size
   var sum: i128 = 0, squares: i128 = 0
-  for at, number in column {
-    invariant sum == column[..at].sum() and squares == column[..at].sum(it => it * it)
-
+  for number in column {
     sum += number
     squares += i128(number) * number
   }

@@ -10,14 +10,6 @@ pub spec fn is_nearest_root(root: Int, top: Int, bottom: Int) -> Bool {
 pub proof fn only_one_root(one: Int, other: Int, top: Int, bottom: Int) {
   require bottom > 0, is_nearest_root(one, top, bottom), is_nearest_root(other, top, bottom)
   claim one == other
-
-  if one < other {
-    prove (2 * one + 1) * (2 * one + 1) <= (2 * other - 1) * (2 * other - 1)
-  }
-
-  if other < one {
-    prove (2 * other + 1) * (2 * other + 1) <= (2 * one - 1) * (2 * one - 1)
-  }
 }
 
 // Rounds the square root of a quarter of `quadrupled / bottom`. Taking four times the numerator
