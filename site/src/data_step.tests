@@ -104,6 +104,22 @@ test "data with the same figures shares a gallery, which outlasts forgetting one
   expect tile_titles(tab) == ["Original", "Star"]
 }
 
+test "data in other units has a gallery of its own, though it has the same digits" {
+  set_time_limit(2m)
+  tab = open_page()
+  plot_pairs(tab, "0.1,50\n0.2,10\n0.3,30")
+  make_picture(tab, "Star")
+  plot_pairs(tab, three_pairs)
+  expect tile_titles(tab) == ["Original"]
+  make_picture(tab, "Heart")
+  tab.click("Forget this data")
+  tab.click("Forget")
+  plot_pairs(tab, three_pairs)
+  expect tile_titles(tab) == ["Original"]
+  tab.type("Data", "4")
+  expect tile_titles(tab) == ["Original", "Star"]
+}
+
 test "the most dots that there's room for become a dolphin" {
   set_time_limit(3m)
   tab = open_page()

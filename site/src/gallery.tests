@@ -27,6 +27,15 @@ test "results outlast a reload, and the figures hold still through a morph" {
   expect headline(tab) == "Star: good fit" and tile_titles(tab).size == 3
 }
 
+test "the gallery is in the order that it was made, whatever the titles" {
+  set_time_limit(2m)
+  tab = open_page()
+  tab.type("Data", "3")
+  for stencil in ["Star", "Boat", "Heart"] { make_picture(tab, stencil) }
+  tab.reload()
+  expect tile_titles(tab) == ["Original", "Star", "Boat", "Heart"]
+}
+
 test "Play all goes round the gallery, until something else is chosen" {
   set_time_limit(2m)
   tab = open_page()
