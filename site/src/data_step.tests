@@ -77,6 +77,21 @@ test "an upright doodle fits a strong correlation poorly, and the advice mends i
   expect headline(tab) == "Smile 2: good fit"
 }
 
+test "the figures aren't blamed if long decimals hold the dots back, and the advice mends it" {
+  set_time_limit(2m)
+  tab = open_page()
+
+  // A column that takes all twelve digits to get near 1 can't go beyond it.
+  fractions = List.filled_by(300, i => (F64(i * 37 % 101) / 101.0, F64(i * i % 89) / 89.0))
+  plot_pairs(tab, fractions.map(((x, y)) => "{x},{y}").join("\n"))
+  make_picture(tab, "Dolphin")
+  expect headline(tab) == "Dolphin: poor fit"
+  expect tab.is_visible("The dots would need more digits. Paste shorter numbers.")
+  plot_pairs(tab, fractions.map(((x, y)) => "{x.to_fixed(4)},{y.to_fixed(4)}").join("\n"))
+  make_picture(tab, "Dolphin")
+  expect headline(tab) == "Dolphin: good fit"
+}
+
 test "forgetting pasted data deletes its pictures" {
   set_time_limit(2m)
   tab = open_page()

@@ -5,7 +5,7 @@ import ./doodle { Doodle }
 import ./dots { Dot, Scales }
 import ./figures { are_figures_of }
 import ./fit { Fit }
-import ./plane { points_of }
+import ./plane { Plane, points_of }
 
 pub type Ending is Json = leaning | upright | stopped_early
 
@@ -43,14 +43,18 @@ pub fn Picture.exhibit(self, original: Cloud) -> Exhibit? {
 pub fn Exhibit.excuse(self) -> Str? {
   claim (result is none) == (@fit.verdict() == :good)
 
-  if @fit.verdict() == :good { none } else { excuse_for(@picture.ending, @fit.has_strays()) }
+  if @fit.verdict() == :good { return none }
+  plane = Plane.of(@cloud)
+  is_off_grid = @picture.doodle.strokes.flatten().any(point => plane.dot(point) is none)
+  excuse_for(@picture.ending, @fit.has_strays(), is_off_grid)
 }
 
-table excuse_for(ending: Ending, has_strays: Bool) -> Str {
-  :stopped_early | _     => "The dots were stopped before they had settled."
-  _              | false => "There aren’t enough dots for so much line."
-  :upright       | true  => "The figures held the red dots back. Letting the doodle lean may help."
-  :leaning       | true  => "The red dots found no way onto the lines that kept the figures."
+table excuse_for(ending: Ending, has_strays: Bool, is_off_grid: Bool) -> Str {
+  :stopped_early | _     | _     => "The dots were stopped before they had settled."
+  _              | false | _     => "There aren’t enough dots for so much line."
+  _              | true  | true  => "The dots would need more digits. Paste shorter numbers."
+  :upright       | true  | false => "The figures held the red dots back. Letting the doodle lean may help."
+  :leaning       | true  | false => "The red dots found no way onto the lines that kept the figures."
 }
 
 // The picture as a rearrangement of `original`, or none if it's of other data or has been damaged.
