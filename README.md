@@ -18,36 +18,50 @@ It's written in Stet, whose pages are experimental, and it has only been tried i
 
 ## How it works
 
-Any three dots lie on an ellipse around their center, and sliding all three along it changes none of the five figures. `herd.stet` proposes such slides, toward spots that `tailor.stet` has spread along the doodle. `cloud.stet` alone can make one, and it first works out the figures again. Dots are whole numbers on a fine grid, so that arithmetic is exact. `fit.stet` judges the result. None of those files knows about the page, whose state is mostly in `studio.stet`. They're all in site/src.
+Any three dots lie on an ellipse around their center, and sliding all three along it changes none of the five figures. `herd.stet` proposes such slides, toward spots that `tailor.stet` has spread along the doodle. `cloud.stet` alone can make one, and it first works out the figures again. Dots are whole numbers on a fine grid, so that arithmetic is exact. `fit.stet` judges the result, and `picture.stet` ties that to what was saved. None of those files knows about the page, whose state is mostly in `studio.stet`. They're all in site/src.
 
 ## The rules
 
 **Proved**
 
-- Coaxing and morphing never change the number of dots.
-- A move is accepted only if both means, both spreads and the correlation still match to the displayed digits. That's checked on every move, and the proof is that nothing gets around the check, in any frame of coaxing or of a morph.
+- In every frame of coaxing or of a morph, there are as many dots as the data has, and working out their figures afresh gives the data's own digits. The claims use the textbook's formulas, and not the code that checks a move.
+- A move is accepted just when both means, both spreads and the correlation would still match to the displayed digits. That's checked on every move, and the proof is that the check is right and nothing gets around it. Proposing moves is only tested.
 - An accepted move changes just its three dots, and a refused one changes nothing.
-- The figures are those of the dots where they are now. Each is within half of its last digit of the exact value.
-- A saved picture can only be morphed into if it has as many dots as the data, and the same figures.
-- A fit is called good just when 90% of the dots were found on the lines and 90% of the doodle was found covered, and poor just when either is under 70%. Worse measurements never get a kinder verdict. Taking the measurements is only tested.
+- Each figure is the exact value, rounded to its last digit, with a half going away from zero.
+- A column's figures get the decimals that are given below, by its exact spread. Turning pasted text into that column, and putting its dots on a grid with those decimals, are only tested.
+- A saved picture is accepted for a gallery just when it has as many dots as the data, in the same units and with the same figures. A morph that isn't interrupted ends on its target's dots exactly. That it does end is only tested.
+- A picture's fit is measured from its own dots and doodle. It counts every dot, and never has more on the lines than there are. Which dots are on the lines, and how much is covered, are only tested.
+- A fit is judged good just when 90% of the dots were found on the lines and 90% of the doodle was found covered, and poor just when either is under 70%. Worse measurements never get a kinder verdict, and every fit that isn't good has an explanation. The words and colors that show a verdict are only tested.
+- Pasted data is only forgotten after a yes in a dialog. This proof relies on Stet's experimental model of a page.
 
-The proofs say nothing of a call that panics or never ends.
+The proofs say nothing of a call that panics or never ends, and `stet prove` lists the assumption that `Fit.of` and `Picture.cloud` return. They stop at the values, and don't cover what the page draws from them.
+
+**Checked at run time**
+
+- That a morph's target has the figures of the data that's on the plot.
+- That saved data, which may have been damaged, has numbers in range. Whatever doesn't is left out.
 
 **Only tested**
 
 - That pasted numbers are read correctly, that the largest don't overflow, and that the figures are written out and drawn as they were worked out. One test downloads the dots while they move, and checks the display with separate arithmetic.
-- That moves are small, that good ones are accepted, and that the dots arrive or give up.
+- That moves are small, and that the dots arrive or give up.
 - That the doodle is shifted and stretched to suit the figures.
-- Drawing, the report, the gallery, saving, and the layout on a phone.
+- The fit's measurements, which are compared with a plain version.
+- The limits that are given below. The distances, the decimals and the size of a number are tried on both sides of their edges, and the strides, stretches and times at their limits.
+- That the dots on the plot are of the chosen data, and that a report is about those very dots. This is checked after each event of every page test.
+- Each verdict's headline, flag and explanation. Its color is read from the style sheet, and not from the screen.
+- Drawing, the gallery, saving, and the layout on a phone.
 
 ## What the brief left open
 
-- A spread is a sample standard deviation, and the correlation is Pearson's, to three decimals. Means and spreads have two decimals, more if the spread is below 1, and none if it's 1,000 or more. A half rounds away from zero.
-- There can be 3 to 2,000 pairs, of numbers below a trillion, and both columns have to vary. A column is rounded to twelve digits of its largest number, and to at most twelve decimals.
+- A spread is a sample standard deviation, and the correlation is Pearson's, to three decimals. Means and spreads have two decimals, enough to show three digits of a spread that's below 1, and none if it's 1,000 or more. They never have more than the column can keep. A half rounds away from zero.
+- There can be 3 to 2,000 pairs, of numbers that round to less than a trillion, and both columns have to vary enough for their spreads to show. A column is rounded to twelve digits of its largest number, and to at most twelve decimals.
+- A dot can't have more than twelve digits either, so a column of long fractions such as 0.987654321012 can't go beyond 1. If the doodle does, and too many dots miss it, the report says to paste shorter numbers.
 - In pasted numbers, 1,200 is twelve hundred, unless the columns are separated by semicolons or another number has a comma that can't mark thousands.
 - Stretching includes a diagonal stretch to suit the correlation, which can be switched off. Neither stretch goes beyond five to one, so a correlation very near 1 or -1 gives a poor fit.
-- A dot is on a line if it's within 0.06 of a spread, and it covers the line for 0.12 around it.
-- Each set of figures has its own gallery, since a morph between two sets would change them.
+- A dot is on a line if it's within 0.06 of a spread, and it covers the line for 0.12 around it. A fit isn't saved, but is measured whenever its picture is shown.
+- A move takes a dot at most 0.15% of the way from the plot's center to its edge, apart from rounding. That grows to six times as far if the dots are slow to arrive, and grows with their number beyond 400.
+- Each set of figures has its own gallery, since a morph between two sets would change them. Two sets of data share one only if they also have as many dots, with as many decimals.
 - The dots stop when they arrive, when they get no nearer, or after about ten seconds. A morph then ends on the saved dots exactly.
 - Stop here saves the dots as they are, with their verdict. Choosing something else while they creep saves nothing. A doodle that hasn't been coaxed isn't kept after a reload.
 - Only the five figures are kept, so a coaxed exam score can go over 100.
