@@ -39,7 +39,7 @@ The proofs say nothing of a call that panics or never ends, and `stet prove` lis
 **Checked at run time**
 
 - That a morph's target has the figures of the data that's on the plot.
-- That saved data, which may have been damaged, has numbers in range. Whatever doesn't is left out.
+- That saved dots, which may have been damaged, have at most twelve digits. A picture or a set of data that breaks this is left out.
 
 **Only tested**
 
