@@ -110,6 +110,10 @@ test "each mistake is reported with its line" {
   expect read_pairs("1,2\n3,5\n".repeat(1_000)).dots.size == 2_000
 }
 
+test "a number beside an empty cell isn't cut in two at its comma" {
+  expect read_pairs("1,200\t5\n1,500\t\n2,400\t7\n3,100\t9") fails Problem.not_a_pair(2)
+}
+
 test "numbers of any size are read or refused, without a panic" (numbers: List<(F64, F64)>) {
   dataset = read_pairs(numbers.map(((x, y)) => "{x}\t{y}").join("\n")) catch _ { return }
   expect dataset.cloud() is not none
