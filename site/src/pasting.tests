@@ -132,3 +132,36 @@ test "the dots are the numbers that were given" (thousandths: List<(i32, i32)>) 
     expect found[i].words().list().map(word => word.to_float()) == [some(x), some(y)]
   }
 }
+
+// How a spreadsheet writes its rows in one part of the world.
+type Style { separator: Str, decimal_mark: Str, marks_thousands: Bool = false }
+
+const styles = [
+  Style { separator: "\t", decimal_mark: "." },
+  Style { separator: "\t", decimal_mark: ".", marks_thousands: true },
+  Style { separator: "\t", decimal_mark: "," },
+  Style { separator: ";", decimal_mark: "," },
+  Style { separator: ",", decimal_mark: "." },
+  Style { separator: " ", decimal_mark: "." },
+]
+
+fn Style.cell(self, hundredths: Int) -> Text {
+  whole = hundredths.abs() / 100
+  sign = if hundredths < 0 { "-" } else { "" }
+  digits = if @marks_thousands { whole.with_commas() } else { "{whole}" }
+  if hundredths % 100 == 0 { return sign + digits }
+  "{sign}{digits}{@decimal_mark}{(hundredths.abs() % 100).zero_pad(2)}"
+}
+
+fn Style.line(self, x: Int, y: Int) -> Text { "{@cell(x)}{@separator}{@cell(y)}" }
+
+test "a row that lacks one of its numbers is refused, however the other is written" (
+  hundredths: i32,
+) {
+  style = styles[each(0..styles.size)]
+  lone = style.cell(hundredths)
+  var lines: List<Text> = [style.line(100, 250), style.line(300, 100), style.line(120_000, 900)]
+  at = each(0..=3)
+  lines.insert(at, each("{lone}{style.separator}", "{style.separator}{lone}", lone))
+  expect read_pairs(lines.join("\n")) fails Problem.not_a_pair(at + 1)
+}
