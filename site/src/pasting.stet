@@ -15,7 +15,8 @@ pub type Problem =
 
 pub fn Problem.message(self) -> Text {
   match self {
-    :not_a_pair(line) => "Line {line} should have just two numbers, like 3.5, 72."
+    :not_a_pair(line) =>
+      "Line {line} should have just two numbers, like 3.5, 72. Separate each pair in the same way."
     :not_a_number(line, cell) => "On line {line}, “{cell}” isn’t a number."
     :too_large(line) => "Line {line} has a number of a trillion or more. Try larger units."
     :too_few(count) => "It takes at least {min_dots} pairs, and this has {count}."
@@ -27,7 +28,11 @@ pub fn Problem.message(self) -> Text {
 
 const max_quoted_bytes = 40
 
-type Row { line_number: Int, cells: List<Text> }
+// A line is split at the first of these that it has.
+const separators: [csv.Separator; 3] = ['\t', ';', ',']
+
+// A row that has no separator was split at its spaces.
+type Row { line_number: Int, text: Text, separator: csv.Separator?, cells: List<Text> }
 
 pub fn read_pairs(text: Str) -> Dataset fails Problem {
   var rows = split_rows(text)
@@ -37,8 +42,13 @@ pub fn read_pairs(text: Str) -> Dataset fails Problem {
   has_semicolons = text.trim().lines().last() is some(line) and line.has(';')
   has_decimal_commas = has_semicolons or rows.any(row => row.cells.any(has_decimal_comma))
 
+  // Among such rows, a line of just 1,500 is one number beside an empty cell.
+  has_tabs_or_semicolons = rows.any(row => row.separator is some('\t' | ';'))
+
   var xs = List<F64>(), ys = List<F64>()
   for row in rows {
+    is_one_number = has_tabs_or_semicolons and parse_number(row.text, false) is not none
+    if is_one_number { fail Problem.not_a_pair(row.line_number) }
     [x, y] = row.cells else fail Problem.not_a_pair(row.line_number)
     xs.push(read_number(x, row.line_number, has_decimal_commas))
     ys.push(read_number(y, row.line_number, has_decimal_commas))
@@ -60,22 +70,23 @@ pub fn read_pairs(text: Str) -> Dataset fails Problem {
 fn split_rows(text: Str) -> List<Row> {
   var rows = List<Row>()
   for index, line in text.lines() {
-    cells = split_cells(unicode.trim(line))
-    if cells.any(cell => not cell.is_empty()) { rows.push(Row { line_number: index + 1, cells }) }
+    trimmed = unicode.trim(line)
+    separator = separators.first_where(byte => trimmed.has(byte))
+    cells = split_cells(trimmed, separator)
+    if cells.all(cell => cell.is_empty()) { continue }
+    rows.push(Row { line_number: index + 1, text: trimmed, separator, cells })
   }
 
   rows
 }
 
-fn split_cells(line: Str) -> List<Text> {
+fn split_cells(line: Str, separator: csv.Separator?) -> List<Text> {
   bare = line.strip_prefix("(")?.strip_suffix(")") else line
-  separators: [csv.Separator; 3] = ['\t', ';', ',']
-  separator = separators.first_where(byte => bare.has(byte))
-    else return bare.words().list().map(word => "{word}")
+  byte = separator else return bare.words().list().map(word => "{word}")
 
   // A stray quote, as in a heading that gives inches, is taken as it is.
-  rows = csv.rows(bare, separator) catch _ {
-    [bare.split_text("{Char(separator)}").list().map(cell => "{cell}")]
+  rows = csv.rows(bare, byte) catch _ {
+    [bare.split_text("{Char(byte)}").list().map(cell => "{cell}")]
   }
 
   rows.flatten().map(cell => "{unicode.trim(cell)}")

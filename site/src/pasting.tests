@@ -19,6 +19,7 @@ test "pairs may be written in any of the usual ways" {
     "  1   2\n\n3.5 −4\n+7 9e0",
     "1;2\n3,5;-4\n7;9",
     "1\t2\n3,5\t-4\n7\t9",
+    "1\t2\n3.5, -4\n7 9",
     "(1, 2)\n(3.5, -4)\n(7, 9)",
     "\"1\",\"2\"\n3.5,-4\n7,9\n,",
   )
