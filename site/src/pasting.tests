@@ -115,6 +115,15 @@ test "a number beside an empty cell isn't cut in two at its comma" {
   expect read_pairs("1,200\t5\n1,500\t\n2,400\t7\n3,100\t9") fails Problem.not_a_pair(2)
 }
 
+test "a decimal comma isn't taken to mark thousands" {
+  text = each("1,200;1\n2,500;2\n3,100;7\n4, 5", "0\t0\n1,2E0\t1\n2,5E0\t2\n4\t5")
+  expect pairs(text).has("2.50000 2.00000")
+}
+
+test "a mark that may be for thousands isn't taken for a decimal point" {
+  expect read_pairs(each("1.200;3,5\n1.500;2,5\n950;7", "1,200\t1.5\n2,500\t2,5\n950\t7")) fails _
+}
+
 test "numbers of any size are read or refused, without a panic" (numbers: List<(F64, F64)>) {
   dataset = read_pairs(numbers.map(((x, y)) => "{x}\t{y}").join("\n")) catch _ { return }
   expect dataset.cloud() is not none
