@@ -144,34 +144,69 @@ test "the dots are the numbers that were given" (thousandths: List<(i32, i32)>) 
 }
 
 // How a spreadsheet writes its rows in one part of the world.
-type Style { separator: Str, decimal_mark: Str, marks_thousands: Bool = false }
+type Style { separator: Str, decimal_mark: Str, thousands_mark: Str = "" }
 
 const styles = [
   Style { separator: "\t", decimal_mark: "." },
-  Style { separator: "\t", decimal_mark: ".", marks_thousands: true },
+  Style { separator: "\t", decimal_mark: ".", thousands_mark: "," },
   Style { separator: "\t", decimal_mark: "," },
+  Style { separator: "\t", decimal_mark: ",", thousands_mark: "." },
   Style { separator: ";", decimal_mark: "," },
+  Style { separator: ";", decimal_mark: ",", thousands_mark: "." },
   Style { separator: ",", decimal_mark: "." },
   Style { separator: " ", decimal_mark: "." },
 ]
 
-fn Style.cell(self, hundredths: Int) -> Text {
-  whole = hundredths.abs() / 100
-  sign = if hundredths < 0 { "-" } else { "" }
-  digits = if @marks_thousands { whole.with_commas() } else { "{whole}" }
-  if hundredths % 100 == 0 { return sign + digits }
-  "{sign}{digits}{@decimal_mark}{(hundredths.abs() % 100).zero_pad(2)}"
+fn Style.cell(self, thousandths: Int) -> Text {
+  sign = if thousandths < 0 { "-" } else { "" }
+  whole = (thousandths.abs() / 1000).with_commas().replace(",", @thousands_mark)
+  if thousandths % 1000 == 0 { return sign + whole }
+  "{sign}{whole}{@decimal_mark}{(thousandths.abs() % 1000).zero_pad(3)}"
 }
 
 fn Style.line(self, x: Int, y: Int) -> Text { "{@cell(x)}{@separator}{@cell(y)}" }
 
+fn numbers_in(dataset: Dataset) -> List<(F64, F64)> {
+  dataset.dots.map(dot => (dataset.scales.x.value(dot.x), dataset.scales.y.value(dot.y)))
+}
+
 test "a row that lacks one of its numbers is refused, however the other is written" (
-  hundredths: i32,
+  thousandths: i32,
 ) {
-  style = styles[each(0..styles.size)]
-  lone = style.cell(hundredths)
-  var lines: List<Text> = [style.line(100, 250), style.line(300, 100), style.line(120_000, 900)]
+  readable = styles.filter(style => style.thousands_mark != ".")
+  style = readable[each(0..readable.size)]
+  lone = style.cell(thousandths)
+  var lines: List<Text> = [style.line(1_000, 250), style.line(3_000, 0), style.line(9_000, 7_000)]
   at = each(0..=3)
   lines.insert(at, each("{lone}{style.separator}", "{style.separator}{lone}", lone))
   expect read_pairs(lines.join("\n")) fails Problem.not_a_pair(at + 1)
+}
+
+test "a spreadsheet's rows, and one that's typed among them, are read as they were meant" (
+  thousandths: i32,
+  whole: i16,
+) {
+  style = styles[each(0..styles.size)]
+
+  // With tabs, it takes a number such as 0,125 to show what a comma is for.
+  fraction = if style.separator == "\t" { 125 } else { 1_125 }
+  var meant: List<(Int, Int)> = [(fraction, 0), (thousandths, 2_500), (9_000, Int(whole) * 1000)]
+  var lines = meant.map(((x, y)) => style.line(x, y))
+  at = each(0..=3)
+  meant.insert(at, (4_000, 5_000))
+  lines.insert(at, "4, 5")
+
+  dataset = read_pairs(lines.join("\n")) catch _ {
+    // Points that mark thousands may be refused, and nothing else may.
+    expect style.thousands_mark == "." and lines.any(line => line.has('.'))
+    return
+  }
+
+  expect numbers_in(dataset) == meant.map(((x, y)) => (F64(x) / 1000.0, F64(y) / 1000.0))
+}
+
+test "a comma before an exponent is a decimal point" {
+  (digits, exponent) = (each("2", "25", "125"), each("E3", "e+3", "E+03"))
+  expect numbers_in(read_pairs("1,{digits}{exponent}\t1\n2\t2\n3\t7"))[0].0
+    == "1.{digits}{exponent}".to_float()
 }
