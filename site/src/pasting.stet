@@ -8,6 +8,7 @@ import ./dots { Coordinate, Dot, Scale, Scales, max_coordinate, max_dots, min_do
 pub type Problem =
   | not_a_pair(line_number: Int)
   | not_a_number(line_number: Int, cell: Text)
+  | unclear(line_number: Int, cell: Text)
   | too_large(line_number: Int)
   | too_few(Int)
   | too_many(Int)
@@ -18,6 +19,7 @@ pub fn Problem.message(self) -> Text {
     :not_a_pair(line) =>
       "Line {line} should have just two numbers, like 3.5, 72. Separate each pair in the same way."
     :not_a_number(line, cell) => "On line {line}, “{cell}” isn’t a number."
+    :unclear(line, cell) => "On line {line}, “{cell}” could be read in two ways. Write all decimals with the same mark, and thousands with none."
     :too_large(line) => "Line {line} has a number of a trillion or more. Try larger units."
     :too_few(count) => "It takes at least {min_dots} pairs, and this has {count}."
     :too_many(count) =>
@@ -39,8 +41,7 @@ pub fn read_pairs(text: Str) -> Dataset fails Problem {
   (x_name, y_name) = take_heading(edit rows) else ("x", "y")
 
   // Files are separated by semicolons in places where the comma is the decimal point.
-  has_semicolons = text.trim().lines().last() is some(line) and line.has(';')
-  has_decimal_commas = has_semicolons or rows.any(row => row.cells.any(has_decimal_comma))
+  has_decimal_commas = rows.any(row => row.separator == ';' or row.cells.any(has_decimal_comma))
 
   // Among such rows, a line of just 1,500 is one number beside an empty cell.
   has_tabs_or_semicolons = rows.any(row => row.separator is some('\t' | ';'))
@@ -54,6 +55,7 @@ pub fn read_pairs(text: Str) -> Dataset fails Problem {
     ys.push(read_number(y, row.line_number, has_decimal_commas))
   }
 
+  if has_decimal_commas { refuse_unclear_marks(rows) }
   if rows.size < min_dots { fail Problem.too_few(rows.size) }
   if rows.size > max_dots { fail Problem.too_many(rows.size) }
   scales = Scales { x: scale_for(xs), y: scale_for(ys) }
@@ -103,9 +105,28 @@ fn take_heading(edit rows: List<Row>) -> (Text, Text)? {
 
 // Whether a cell has a comma that can't be marking thousands, as in 3,5 or 0,125.
 fn has_decimal_comma(cell: Str) -> Bool {
-  (whole, some(rest)) = cell.cut('.').0.cut(',') else return cell.has(',')
-  leading = (parse_number(whole, false) else 0.0).abs()
-  not (1.0 <= leading <= 999.0) or rest.split(',').any(group => group.size != 3)
+  (whole, fraction) = cell.cut('.')
+  (whole.has(',') and not is_in_thousands(whole, ',')) or fraction?.has(',') == true
+}
+
+// Whether this is a whole number with its thousands marked, as -12,500 is by a comma.
+fn is_in_thousands(number: Str, mark: Ascii) -> Bool {
+  (first, some(rest)) = number.cut(mark) else return false
+  first.replace("−", "-").to_int() is some(-999..=-1 | 1..=999)
+    and rest.split(mark).all(group => group.size == 3 and group.parse_digits(10) is not none)
+}
+
+// If decimals are written with both commas and points, either may really be marking thousands.
+fn refuse_unclear_marks(rows: [Row]) fails Problem {
+  marks: [Ascii; 2] = [',', '.']
+  if not marks.all(mark => rows.any(row => row.cells.any(cell => cell.has(mark)))) { return }
+  for row in rows {
+    for cell in row.cells {
+      if marks.any(mark => is_in_thousands(cell, mark)) {
+        fail Problem.unclear(row.line_number, cell.first_bytes(max_quoted_bytes))
+      }
+    }
+  }
 }
 
 fn parse_number(cell: Str, has_decimal_commas: Bool) -> F64? {

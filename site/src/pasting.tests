@@ -103,6 +103,7 @@ test "each mistake is reported with its line" {
   expect read_pairs("1,2\n3,\n5,6") fails Problem.not_a_pair(2)
   expect read_pairs("1,2,3\n4,5,6") fails Problem.not_a_pair(1)
   expect read_pairs("1,2o\n3,4\n5,6\n7,9") fails Problem.not_a_number(1, "2o")
+  expect read_pairs("1\t2\n1,200.5,6\t4\n5\t6") fails Problem.not_a_number(2, "1,200.5,6")
   expect read_pairs("1,2\nNaN,4\n5,6") fails Problem.not_a_number(2, "NaN")
   expect read_pairs("1,2\n3,4\n5,-1e12") fails Problem.too_large(3)
   expect read_pairs("1,2\n1,4\n1,6") fails Problem.no_spread
@@ -121,7 +122,11 @@ test "a decimal comma isn't taken to mark thousands" {
 }
 
 test "a mark that may be for thousands isn't taken for a decimal point" {
-  expect read_pairs(each("1.200;3,5\n1.500;2,5\n950;7", "1,200\t1.5\n2,500\t2,5\n950\t7")) fails _
+  expect read_pairs("1.200;3,5\n1.500;2,5\n950;7") fails Problem.unclear(1, "1.200")
+  expect read_pairs("950\t1.5\n2,500\t2,5\n70\t7") fails Problem.unclear(2, "2,500")
+
+  // These can be read in only one way, or have only one mark.
+  expect pairs(each("1.2;3,5\n1.5;2,5\n9;7", "1.200;3.5\n1.500;2.5\n9;7"))[0] == "1.20000 3.50000"
 }
 
 test "numbers of any size are read or refused, without a panic" (numbers: List<(F64, F64)>) {
