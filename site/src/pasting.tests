@@ -33,6 +33,11 @@ test "a first row of words names the columns" {
   expect read_pairs("1,2\n3,4\n7,9").title() == "y by x"
 }
 
+test "a name keeps its own semicolon or brackets" {
+  expect read_pairs("Pay; gross,Age\n1,2\n3,4\n7,9").title() == "Age by Pay; gross"
+  expect read_pairs("(cm),(kg)\n1,2\n3,4\n7,9").title() == "(kg) by (cm)"
+}
+
 test "commas mark thousands unless one of them can't" {
   expect pairs("\"1,200\",1\n\"15,000\",2\n3,5")[0] == "1200.000 1.00000"
   expect pairs("Pay; gross\tAge\n1,200\t1\n15,000\t2\n3\t5")[0] == "1200.000 1.00000"
