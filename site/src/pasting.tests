@@ -220,3 +220,22 @@ test "a comma before an exponent is a decimal point" {
   expect numbers_in(read_pairs("1,{digits}{exponent}\t1\n2\t2\n3\t7"))[0].0
     == "1.{digits}{exponent}".to_float()
 }
+
+type Piece = word | semicolon | comma | brackets
+
+table piece_text(piece: Piece) -> Str {
+  :word      => "pay"
+  :semicolon => "a;b"
+  :comma     => "a,b"
+  :brackets  => "(cm)"
+}
+
+test "any names that a spreadsheet writes are read back" (x: [Piece; 2], y: [Piece; 2]) {
+  names = [x, y].map(pieces => pieces.map(piece => piece_text(piece)).join(" "))
+  var writer = csv.Writer.for_programs(separators[each(0..3)])
+  writer.write_row(names)
+  for row in ["1 2", "3 4", "7 9"] { writer.write_row(row.words().list().map(word => "{word}")) }
+
+  dataset = read_pairs(writer.take_text())
+  expect [dataset.x_name, dataset.y_name] == names
+}
