@@ -83,7 +83,7 @@ fn split_rows(text: Str) -> List<Row> {
 }
 
 fn split_cells(line: Str, separator: csv.Separator?) -> List<Text> {
-  bare = line.strip_prefix("(")?.strip_suffix(")") else line
+  bare = without_brackets(line) else line
   byte = separator else return bare.words().list().map(word => "{word}")
 
   // A stray quote, as in a heading that gives inches, is taken as it is.
@@ -94,9 +94,19 @@ fn split_cells(line: Str, separator: csv.Separator?) -> List<Text> {
   rows.flatten().map(cell => "{unicode.trim(cell)}")
 }
 
+// Takes the brackets off (1, 2), but not off (cm), (kg).
+fn without_brackets(line: Str) -> Str? {
+  inside = try line.strip_prefix("(")?.strip_suffix(")")
+  if inside.cut('(').0.has(')') { none } else { inside }
+}
+
 // The first row names the columns if neither of its cells could be a number.
 fn take_heading(edit rows: List<Row>) -> (Text, Text)? {
-  [x, y] = (try rows.first()).cells else return none
+  first = try rows.first()
+
+  // A name may have a semicolon in it, so the row below is a better guide to the separator.
+  like_next = if rows.get(1)?.separator is some(byte) { split_cells(first.text, byte) } else { [] }
+  [x, y] = (if like_next.size == 2 { like_next } else { first.cells }) else return none
   if [x, y].any(cell => cell.is_empty() or parse_number(cell, false) is not none) { return none }
   names: (Text, Text) = (x.first_bytes(max_quoted_bytes), y.first_bytes(max_quoted_bytes))
   _ = rows.remove(0)
