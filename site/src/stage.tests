@@ -24,6 +24,12 @@ test "eighty dots are enough for a dolphin" {
   expect coax_to_the_end(edit stage, Stencil.dolphin.doodle()).percent_covered >= 98
 }
 
+test "a spreadsheet's random fractions become a dolphin" {
+  fractions = List.filled_by(300, i => "{F64(i * 37 % 101) / 101.0},{F64(i * i % 89) / 89.0}")
+  var stage = Stage(cloud_of(fractions.join("\n")))
+  expect coax_to_the_end(edit stage, Stencil.dolphin.doodle()).verdict() == :good
+}
+
 test "an upright target can't have a strong correlation, and its fit says so" {
   var stage = Stage(sample_cloud(2))
   fit = coax_to_the_end(edit stage, Stencil.target.doodle(), may_lean: false)
