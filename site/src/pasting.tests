@@ -1,4 +1,6 @@
+import vectors { vec2 }
 import ./dots { decimal_text }
+import ./plane { Plane }
 
 fn pairs(text: Str) -> List<Text> fails Problem {
   dataset = read_pairs(text)
@@ -238,4 +240,29 @@ test "any names that a spreadsheet writes are read back" (x: [Piece; 2], y: [Pie
 
   dataset = read_pairs(writer.take_text())
   expect [dataset.x_name, dataset.y_name] == names
+}
+
+test "the grid has room for wherever the figures would let a dot go" (
+  drawn: List<i16>,
+  copies: u8,
+) {
+  // These are long fractions of up to a million, or whole numbers of up to ten billion.
+  (size, is_whole) = each((0.001, false), (1.0, false), (1e6, false), (1e9, true), (1e10, true))
+  shares = (drawn + [0, 32_000]).map(number => F64(number) / 32_771.0)
+  given = List.filled_by(shares.size * (2 + copies / 16), i => {
+    number = shares[i % shares.size] * size
+    if is_whole { number.round() } else { number }
+  })
+
+  dataset = read_pairs(given.map(number => "{number}\t{-number}").join("\n"))
+  plane = Plane.of(dataset.cloud() else panic("what was read has figures"))
+
+  // One of n dots can be nearly √n spreads from the mean.
+  farthest = F64(given.size).sqrt() - 0.5
+  for side in [farthest, -farthest] { expect plane.dot(vec2(side, side)) is not none }
+
+  // That costs none of a whole number's digits, and leaves any other with ten.
+  for i, (x, _) in numbers_in(dataset) {
+    expect x.is_near(given[i], if is_whole { 0.0 } else { max(size * 5.1e-11, 5.1e-13) })
+  }
 }
