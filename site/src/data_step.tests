@@ -81,13 +81,13 @@ test "the figures aren't blamed if long decimals hold the dots back, and the adv
   set_time_limit(2m)
   tab = open_page()
 
-  // A column that takes all twelve digits to get near 1 can't go beyond it.
-  fractions = List.filled_by(300, i => (F64(i * 37 % 101) / 101.0, F64(i * i % 89) / 89.0))
-  plot_pairs(tab, fractions.map(((x, y)) => "{x},{y}").join("\n"))
+  // Sums that take all twelve digits to get near ten billion, with their cents, can't go beyond it.
+  sums = List.filled_by(300, i => (F64(i * 37 % 101) * 1e10 / 101.0, F64(i * i % 89) * 1e10 / 89.0))
+  plot_pairs(tab, sums.map(((x, y)) => "{x.to_fixed(2)},{y.to_fixed(2)}").join("\n"))
   make_picture(tab, "Dolphin")
   expect headline(tab) == "Dolphin: poor fit"
   expect tab.is_visible("The dots would need more digits. Paste shorter numbers.")
-  plot_pairs(tab, fractions.map(((x, y)) => "{x.to_fixed(4)},{y.to_fixed(4)}").join("\n"))
+  plot_pairs(tab, sums.map(((x, y)) => "{x.to_fixed(0)},{y.to_fixed(0)}").join("\n"))
   make_picture(tab, "Dolphin")
   expect headline(tab) == "Dolphin: good fit"
 }

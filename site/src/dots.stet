@@ -5,6 +5,9 @@ import json { Json }
 pub const max_coordinate = 999_999_999_999
 pub const max_dots = 2_000
 
+// With fewer grid lines than this to a spread, a small move may be rounded away.
+pub const fine_grid = 250
+
 // A move takes three dots.
 pub const min_dots = 3
 

@@ -3,7 +3,7 @@ import csv
 import unicode
 import ./dataset { Dataset }
 import ./digits { places_for }
-import ./dots { Coordinate, Dot, Scale, Scales, max_coordinate, max_dots, min_dots }
+import ./dots { Coordinate, Dot, Scale, Scales, fine_grid, max_coordinate, max_dots, min_dots }
 
 pub type Problem =
   | not_a_pair(line_number: Int)
@@ -154,19 +154,34 @@ fn read_number(cell: Str, line_number: Int, has_decimal_commas: Bool) -> F64 fai
 }
 
 // The grid keeps every decimal that was given, and three more than the figures show so that the
-// dots have room to move. It has fewer only if twelve digits wouldn't hold the largest number.
+// dots can move finely. It has fewer only if twelve digits wouldn't hold the largest number, or
+// wouldn't leave the dots room to move outward.
 fn scale_for(numbers: [F64]) -> Scale {
   largest = numbers.map(number => number.abs()).max() else 0.0
   var room = 12
-  while shifted(largest, room) > F64(max_coordinate) { room -= 1 }
+  while not fits(largest, room) { room -= 1 }
 
   places = places_for(numbers.map(number => on_grid(number, room)), room)
   var decimals = min(places + 3, room)
-  while decimals < room and numbers.any(number => number.round_to(decimals) != number) {
-    decimals += 1
+  while decimals < room and not keeps_all(numbers, decimals) { decimals += 1 }
+
+  // While the figures hold still, no dot can get more than √n spreads from the mean.
+  count = F64(numbers.size)
+  mean = numbers.sum() / count
+  spread = (numbers.sum(number => (number - mean).powi(2)) / (count - 1.0)).sqrt()
+  while decimals > places and not fits(mean.abs() + count.sqrt() * spread, decimals) {
+    could_change_figures = decimals <= places + 3 and not keeps_all(numbers, decimals - 1)
+    if could_change_figures or shifted(spread, decimals - 1) < F64(fine_grid) { break }
+    decimals -= 1
   }
 
   Scale { places, step: 10.pow(decimals - places) }
+}
+
+fn fits(number: F64, decimals: Int) -> Bool { shifted(number, decimals) <= F64(max_coordinate) }
+
+fn keeps_all(numbers: [F64], decimals: Int) -> Bool {
+  numbers.all(number => number.round_to(decimals) == number)
 }
 
 fn shifted(number: F64, decimals: Int) -> F64 { (number * 10.0.powi(decimals)).round() }

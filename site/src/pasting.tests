@@ -103,6 +103,11 @@ test "long decimals are kept, up to twelve digits" {
   expect pairs("0.0123456789016 1\n0.05 2\n0.09 4")[0] == "0.012345678902 1.00000"
 }
 
+test "no decimal is given up for room if the figures or the dots' moves need it" {
+  expect pairs("9999999999.99 1\n0.01 2\n5 4")[0] == "9999999999.99 1.00000"
+  expect pairs("999999999 1\n999999999 2\n999999996 4")[0] == "999999999.000 1.00000"
+}
+
 test "each mistake is reported with its line" {
   expect read_pairs("") fails Problem.too_few(0)
   expect read_pairs("x,y\n1,2\n3,4") fails Problem.too_few(2)
@@ -249,7 +254,7 @@ test "the grid has room for wherever the figures would let a dot go" (
   // These are long fractions of up to a million, or whole numbers of up to ten billion.
   (size, is_whole) = each((0.001, false), (1.0, false), (1e6, false), (1e9, true), (1e10, true))
   shares = (drawn + [0, 32_000]).map(number => F64(number) / 32_771.0)
-  given = List.filled_by(shares.size * (2 + copies / 16), i => {
+  given = List.filled_by(min(shares.size * (2 + copies / 16), max_dots), i => {
     number = shares[i % shares.size] * size
     if is_whole { number.round() } else { number }
   })
