@@ -1,5 +1,7 @@
 import vectors { vec2 }
 import ./helpers { cloud_of, sample_cloud }
+import ./lettering { lettered }
+import ./stage { Stage }
 
 fn picture_of(cloud: Cloud) -> Picture {
   Picture {
@@ -42,4 +44,28 @@ test "a picture's fit is measured from its own dots and doodle" {
 test "a doodle that's been damaged in any way can still be measured" (doodle: Doodle) {
   original = sample_cloud(3)
   expect Picture { ..picture_of(original), doodle }.exhibit(original) is not none
+}
+
+fn coaxed(lines: [Text], word: Str, may_lean: Bool = true) -> Exhibit {
+  var stage = Stage(cloud_of(lines.join("\n")))
+  stage.coax(lettered(word) else panic("it's a word"), may_lean)
+  loop {
+    doodle = stage.advance(0.05) else continue
+    ending: Ending = if may_lean { :leaning } else { :upright }
+    return Picture { ..picture_of(stage.cloud), doodle, ending }.exhibit(stage.original)
+      else panic("coaxing keeps the figures")
+  }
+}
+
+const too_few_dots = "There aren’t enough dots for so much line."
+const too_many_digits = "The dots would need more digits. Paste shorter numbers."
+
+test "plenty of dots that have to stay in a line aren't said to be too few for an X" {
+  exhibit = coaxed(List.filled_by(500, i => "{i},{2 * i}"), "X")
+  expect exhibit.excuse() == "The figures kept the dots away from part of the doodle."
+}
+
+test "the figures aren't blamed if long numbers leave no decimals for the dots to move by" {
+  lines = List.filled_by(100, i => "{100_000_000_000 + i % 10},{i / 10}")
+  expect coaxed(lines, "O").excuse() == too_many_digits
 }
