@@ -69,3 +69,25 @@ test "the figures aren't blamed if long numbers leave no decimals for the dots t
   lines = List.filled_by(100, i => "{100_000_000_000 + i % 10},{i / 10}")
   expect coaxed(lines, "O").excuse() == too_many_digits
 }
+
+test "dots are only said to be too few if no arrangement of them would cover the doodle" {
+  count = each(10, 40, 80, 300)
+  (slope, scatter) = each((0, 10), (10, 10), (10, 1), (-10, 0), (10, 0))
+  lines = List.filled_by(count, i => "{i},{slope * i + scatter * (i * i % 7) * count / 7}")
+  exhibit = coaxed(lines, each("X", "Z", "O", "WWW"), each(true, false))
+
+  // A dot at every 0.24 along each stroke would cover all of it.
+  doodle = exhibit.picture.doodle
+  enough = doodle.length() / 0.24 + F64(doodle.strokes.size)
+  if exhibit.excuse() == too_few_dots { expect F64(count) < enough }
+  if count == 10 and not exhibit.fit.has_strays() { expect exhibit.excuse() == too_few_dots }
+}
+
+test "if only the length of the numbers spoils a fit, the report says so" {
+  // These dots make a good O when they're near zero.
+  start = each(0, 1_000_000_000, 10_000_000_000, 100_000_000_000, 999_999_990_000, -999_999_999_999)
+  spacing = each(1, 10, 35, 70, 100, 1_000)
+  lines = List.filled_by(100, i => "{start + i % 10 * spacing},{start + i / 10 * spacing}")
+  excuse = coaxed(lines, "O").excuse()
+  expect excuse is none or (start != 0 and excuse == too_many_digits)
+}
