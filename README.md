@@ -56,7 +56,8 @@ The proofs say nothing of a call that panics or never ends, and `stet prove` lis
 
 - A spread is a sample standard deviation, and the correlation is Pearson's, to three decimals. Means and spreads have two decimals, enough to show three digits of a spread that's below 1, and none if it's 1,000 or more. They never have more than the column can keep. A half rounds away from zero.
 - There can be 3 to 2,000 pairs, of numbers that round to less than a trillion, and both columns have to vary enough for their spreads to show. A column is rounded to twelve digits of its largest number, and to at most twelve decimals.
-- A dot can't have more than twelve digits either, so a column gives up as many as two more decimals where the dots could need the room. It keeps those that the dots need to move, and any that were given within three places of the figures' last digit, so sums such as 9876543210.12 can't go beyond ten billion. If the doodle does, and too many dots miss it, the report says to paste shorter numbers.
+- A dot can't have more than twelve digits either, so a column gives up as many as two more decimals where the dots could need the room. It keeps those that the dots need to move, and any that were given within three places of the figures' last digit, so sums such as 9876543210.12 can't go beyond ten billion. If the doodle does, or a spread is under 250 of a dot's last digit, a fit that isn't good is put down to that, and the report says to paste shorter numbers.
+- The report says that there aren't enough dots only if they'd leave too much bare when spaced evenly along the doodle.
 - A row that lacks a number is refused. Among lines that are separated by tabs or semicolons, 1,500 is such a row, so a pair that's typed there needs a space after its comma.
 - In pasted numbers, 1,200 is twelve hundred, unless the columns are separated by semicolons or another number has a comma that can't mark thousands. If such a paste has both points and commas in its numbers, 1,200 and 1.200 are refused as unclear.
 - Stretching includes a diagonal stretch to suit the correlation, which can be switched off. Neither stretch goes beyond five to one, so a correlation very near 1 or -1 gives a poor fit.

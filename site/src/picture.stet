@@ -44,17 +44,31 @@ pub fn Exhibit.excuse(self) -> Str? {
   claim (result is none) == (@fit.verdict() == :good)
 
   if @fit.verdict() == :good { return none }
+  if @picture.ending == :stopped_early { return "The dots were stopped before they had settled." }
+  doodle = @picture.doodle
+  has_strays = @fit.has_strays()
+  if not has_strays and are_too_few(@fit.dot_count, doodle) {
+    return "There aren’t enough dots for so much line."
+  }
+
   plane = Plane.of(@cloud)
-  is_off_grid = @picture.doodle.strokes.flatten().any(point => plane.dot(point) is none)
-  excuse_for(@picture.ending, @fit.has_strays(), is_off_grid)
+  if plane.is_coarse() or doodle.strokes.flatten().any(point => plane.dot(point) is none) {
+    return "The dots would need more digits. Paste shorter numbers."
+  }
+
+  blame_figures(has_strays, @picture.ending == :leaning)
 }
 
-table excuse_for(ending: Ending, has_strays: Bool, is_off_grid: Bool) -> Str {
-  :stopped_early | _     | _     => "The dots were stopped before they had settled."
-  _              | false | _     => "There aren’t enough dots for so much line."
-  _              | true  | true  => "The dots would need more digits. Paste shorter numbers."
-  :upright       | true  | false => "The figures held the red dots back. Letting the doodle lean may help."
-  :leaning       | true  | false => "The red dots found no way onto the lines that kept the figures."
+// Whether this many dots would leave too much of the doodle bare, even with no figures to keep.
+fn are_too_few(dot_count: Size, doodle: Doodle) -> Bool {
+  Fit.of(doodle.even_spots(dot_count), doodle).verdict() != :good
+}
+
+table blame_figures(has_strays: Bool, did_lean: Bool) -> Str {
+  true  | true  => "The red dots found no way onto the lines that kept the figures."
+  true  | false => "The figures held the red dots back. Letting the doodle lean may help."
+  false | true  => "The figures kept the dots away from part of the doodle."
+  false | false => "The figures kept the dots away from part of the doodle. Letting it lean may help."
 }
 
 // The picture as a rearrangement of `original`, or none if it's of other data or has been damaged.

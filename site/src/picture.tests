@@ -43,7 +43,8 @@ test "a picture's fit is measured from its own dots and doodle" {
 
 test "a doodle that's been damaged in any way can still be measured" (doodle: Doodle) {
   original = sample_cloud(3)
-  expect Picture { ..picture_of(original), doodle }.exhibit(original) is not none
+  exhibit = Picture { ..picture_of(original), doodle }.exhibit(original)
+  expect exhibit is some(shown) and (shown.excuse() is none) == (shown.fit.verdict() == :good)
 }
 
 fn coaxed(lines: [Text], word: Str, may_lean: Bool = true) -> Exhibit {

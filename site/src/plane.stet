@@ -2,7 +2,7 @@
 // and y points up. They follow from the figures, so every arrangement of a cloud shares them.
 import vectors { Vec2, vec2 }
 import ./cloud { Cloud }
-import ./dots { Coordinate, Dot, Scale, decimal_text }
+import ./dots { Coordinate, Dot, Scale, decimal_text, fine_grid }
 
 pub type Point = Vec2<F64>
 
@@ -23,6 +23,11 @@ pub fn Plane.point(self, dot: Dot) -> Point { vec2(@x.position(dot.x), @y.positi
 // The nearest dot on the grid, or none if the point is beyond its edge.
 pub fn Plane.dot(self, point: Point) -> Dot? {
   Dot { x: try @x.coordinate(point.x), y: try @y.coordinate(point.y) }
+}
+
+// Whether the grid's lines are too far apart for the dots to creep.
+pub fn Plane.is_coarse(self) -> Bool {
+  [@x, @y].any(axis => axis.spread * axis.scale.step < fine_grid)
 }
 
 fn Axis.coordinate(self, position: F64) -> Coordinate? {

@@ -18,7 +18,7 @@ fn dash_at(point: Point) -> Stroke { [point, point + vec2(0.02, 0.0)] }
 // `bare` more dashes that are far from any.
 fn show_picture(on_lines: Int, bare: Int, ending: Ending = :leaning) -> BrowserTab {
   cloud = cloud_of(ten_pairs)
-  places = points_of(cloud)[..on_lines] + List.filled(bare, vec2(2.2, 2.2))
+  places = points_of(cloud)[..on_lines] + List.filled_by(bare, i => vec2(2.2, 2.2 - F64(i)))
   picture = Picture {
     id: "1",
     title: "Dashes",
@@ -70,7 +70,15 @@ test "a fit that isn't good says what went wrong" {
   (on_lines, bare, ending, excuse) = each(
     (8, 0, Ending.leaning, "The red dots found no way onto the lines that kept the figures."),
     (8, 0, Ending.upright, "The figures held the red dots back. Letting the doodle lean may help."),
-    (9, 2, Ending.upright, "There aren’t enough dots for so much line."),
+    // Ten dots could cover 90% of eleven dashes, but not of twelve.
+    (9, 2, Ending.leaning, "The figures kept the dots away from part of the doodle."),
+    (
+      9,
+      2,
+      Ending.upright,
+      "The figures kept the dots away from part of the doodle. Letting it lean may help.",
+    ),
+    (9, 3, Ending.upright, "There aren’t enough dots for so much line."),
     (9, 2, Ending.stopped_early, "The dots were stopped before they had settled."),
   )
   expect show_picture(on_lines, bare, ending).texts(css(".report p"))[1] == excuse
