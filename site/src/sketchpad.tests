@@ -1,5 +1,7 @@
-import test_tabs { css, open_tab }
-import ./page_helpers { color_at, doodle_yellow, draw, pixel_at }
+import test_tabs { BrowserTab, css, open_tab }
+import ./page_helpers {
+  color_at, doodle_yellow, draw, let_dots_settle, open_page, pixel_at, plot_pairs,
+}
 
 with test_tabs
 
@@ -33,4 +35,35 @@ test "a second finger doesn't draw, and an interrupted stroke is dropped" {
   expect color_at(tab, -0.5, 2.3) == doodle_yellow and color_at(tab, 0.5, 2.3) != doodle_yellow
   tab.cancel_touch()
   expect color_at(tab, -0.5, 2.3) != doodle_yellow and tab.is_disabled("Undo")
+}
+
+// The last pair widens the plot to about six spreads.
+const with_outlier = "1,2\n2,1\n3,3\n2,4\n".repeat(8) + "90,3"
+
+test "a doodle that was drawn over an outlier can be brought back" {
+  set_time_limit(2m)
+  tab = open_page()
+  plot_pairs(tab, with_outlier)
+  draw(tab, [(-2.0, -2.0), (2.0, -2.0), (2.0, 2.0), (-2.0, 2.0), (-2.0, -2.0)])
+  tab.click("Coax the dots")
+  let_dots_settle(tab)
+  tab.click("Bring the doodle back")
+  expect color_at(tab, 0.5, 2.0) == doodle_yellow
+}
+
+// The far dash gets none of Anscombe's eleven dots, so the plot widens to show it.
+fn make_wide_picture(tab: BrowserTab) {
+  tab.type("Data", "3")
+  draw(tab, [(-2.0, -2.0), (-1.0, -2.0), (-1.0, -1.0), (-2.0, -1.0), (-2.0, -2.0)])
+  draw(tab, [(2.0, 2.0), (2.1, 2.1)])
+  tab.click("Coax the dots")
+  let_dots_settle(tab)
+}
+
+test "a stroke on a picture begins under the pen" {
+  set_time_limit(2m)
+  tab = open_page()
+  make_wide_picture(tab)
+  draw(tab, [(-1.5, 1.5), (1.0, 1.5)])
+  expect color_at(tab, -1.4, 1.5) == doodle_yellow
 }
