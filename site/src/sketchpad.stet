@@ -1,7 +1,7 @@
 // The doodle as it was drawn, and the stroke that's being drawn now.
 import extra/undo
 import ./doodle { Doodle, Stroke, ring }
-import ./plane { Point }
+import ./plane { Point, usual_reach }
 import ./stencils { Stencil }
 
 // A stroke that stays this near to its start is a tap, and leaves a ring of this size, for an eye.
@@ -11,7 +11,12 @@ const tap_radius = 0.06
 const least_movement = 0.025
 
 // Only a ready-made sketch has a title.
-pub data Sketch { doodle: Doodle = Doodle {}, title: Text? = none }
+pub data Sketch { doodle: Doodle = Doodle {}, title: Text? = none } where is_on_pad(doodle)
+
+// A tap at the edge leaves a ring that's partly beyond it.
+fn is_on_pad(doodle: Doodle) -> Bool {
+  doodle.strokes.flatten().all(point => point.max_abs_component() < usual_reach + 2.0 * tap_radius)
+}
 
 pub fn Sketch.of(stencil: Stencil) -> Sketch {
   Sketch { doodle: stencil.doodle(), title: stencil.title }

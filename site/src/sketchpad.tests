@@ -67,3 +67,27 @@ test "a stroke on a picture begins under the pen" {
   draw(tab, [(-1.5, 1.5), (1.0, 1.5)])
   expect color_at(tab, -1.4, 1.5) == doodle_yellow
 }
+
+type Backdrop = sample | outlier | wide_picture
+
+test "strokes and taps stay where they were drawn, whatever was on the plot and comes after" {
+  set_time_limit(2m)
+  tab = open_page()
+  match Backdrop.all[each(0..3)] {
+    :sample => tab.type("Data", "1")
+    :outlier => plot_pairs(tab, with_outlier)
+    :wide_picture => make_wide_picture(tab)
+  }
+
+  draw(tab, [(-0.9, 0.7), (0.9, 0.7)])
+  draw(tab, [(-0.5, -0.9)])
+  places = [(-0.85, 0.7), (0.85, 0.7), (-0.56, -0.9), (-0.44, -0.9)]
+  expect places.all(((x, y)) => color_at(tab, x, y) == doodle_yellow)
+  tab.type("Data", "0")
+  expect places.all(((x, y)) => color_at(tab, x, y) == doodle_yellow)
+
+  // The shifting and stretching starts from there too.
+  plot_pairs(tab, with_outlier)
+  tab.click("Coax the dots")
+  expect places.all(((x, y)) => color_at(tab, x, y).r > 200)
+}
