@@ -4,7 +4,7 @@ import vectors { vec2 }
 import ./doodle { Doodle }
 import ./fit { on_line_distance }
 import ./painter { Painter }
-import ./plane { Plane, Point, points_of, reach_for }
+import ./plane { Plane, Point, points_of, reach_for, usual_reach }
 import ./sketchpad
 import ./studio
 
@@ -20,12 +20,12 @@ type Overlay = nothing | sketch(Doodle) | goal(Doodle) | result(Doodle)
 
 live overlay: Overlay = match (studio.stage.doodle(), studio.subject) {
   (some(doodle), _) => :goal(doodle)
-  (none, :sketch) => :sketch(sketchpad.lines)
+  (none, :sketch) => :sketch(studio.laid_over_dots(sketchpad.lines))
   (none, :picture(shown)) if not studio.is_moving => :result(shown.picture.doodle)
   else => :nothing
 }
 
-// A sketch doesn't widen the plot, which would move it under the pen.
+// A sketch is sized to suit the dots, so it doesn't widen the plot.
 live reach = match @overlay {
   :goal(doodle) | :result(doodle) => reach_for(@points + doodle.strokes.flatten())
   :nothing | :sketch(_) => reach_for(@points)
@@ -53,10 +53,10 @@ fn paint(canvas: HTMLCanvasElement) {
   }
 }
 
-// A stroke that leaves the plot runs along its edge.
+// Where the pointer is on the sketchpad. A stroke that leaves the plot runs along its edge.
 fn point_under(event: PointerEvent) -> Point {
   from_center = vec2(2.0 * event.x / event.width - 1.0, 1.0 - 2.0 * event.y / event.height)
-  from_center.map(share => share.clamp(-1.0, 1.0)) * @reach
+  from_center.map(share => share.clamp(-1.0, 1.0)) * usual_reach
 }
 
 // How far along the plot a position is, from its left or its bottom.

@@ -1,4 +1,5 @@
-// The doodle as it was drawn, and the stroke that's being drawn now.
+// The doodle as it was drawn, and the stroke that's being drawn now. The pad lies over the plot,
+// and extends `usual_reach` each way however wide the plot is, so a doodle stays put on the screen.
 import extra/undo
 import ./doodle { Doodle, Stroke, ring }
 import ./plane { Point, usual_reach }

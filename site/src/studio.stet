@@ -6,7 +6,7 @@ import ./dataset { Dataset }
 import ./doodle { Doodle }
 import ./library
 import ./picture { Ending, Exhibit, Picture, unused_title }
-import ./plane { Point }
+import ./plane { Point, points_of, reach_for, usual_reach }
 import ./sketchpad { Sketch }
 import ./stage { Stage }
 
@@ -58,10 +58,16 @@ pub fn forget(unwanted: Dataset) {
   if unwanted == @dataset { open(library.datasets[0]) }
 }
 
+// Where a doodle on the sketchpad lies in the plot's coordinates.
+pub fn laid_over_dots(doodle: Doodle) -> Doodle {
+  zoom = reach_for(points_of(@cloud)) / usual_reach
+  doodle.map(point => point * zoom)
+}
+
 pub fn coax() {
   if sketchpad.sketch.doodle.is_empty() { return }
   show_sketch()
-  @stage.coax(sketchpad.sketch.doodle, @may_lean)
+  @stage.coax(laid_over_dots(sketchpad.sketch.doodle), @may_lean)
   Window.scroll_into_view("stage")
 }
 
