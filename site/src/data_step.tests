@@ -34,6 +34,20 @@ test "a mistake is pointed out, and the draft survives closing the dialog" {
   expect tab.value("Pairs") == "1,2\n3,four\n5,6"
 }
 
+test "pairs that are half typed outlast a reload, until they're plotted" {
+  tab = open_page()
+  tab.click("Paste your own")
+  tab.type("Pairs", "1,2\n3,4")
+  tab.reload()
+  tab.click("Paste your own")
+  expect tab.value("Pairs") == "1,2\n3,4"
+  tab.type("Pairs", three_pairs)
+  tab.click("Plot them")
+  tab.reload()
+  tab.click("Paste your own")
+  expect tab.value("Pairs") == ""
+}
+
 test "pasted pairs are plotted even if they can't be saved" {
   tab = open_page()
   tab.set_storage_full(true)

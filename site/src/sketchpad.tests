@@ -91,3 +91,10 @@ test "strokes and taps stay where they were drawn, whatever was on the plot and 
   tab.click("Coax the dots")
   expect places.all(((x, y)) => color_at(tab, x, y).r > 200)
 }
+
+test "a doodle that hasn't been coaxed outlasts a reload" {
+  tab = open_page()
+  draw(tab, [(-1.0, 2.3), (1.0, 2.3)])
+  tab.reload()
+  expect color_at(tab, 0.5, 2.3) == doodle_yellow
+}
