@@ -98,3 +98,35 @@ test "a doodle that hasn't been coaxed outlasts a reload" {
   tab.reload()
   expect color_at(tab, 0.5, 2.3) == doodle_yellow
 }
+
+type Change = stroke | erase | undo | stencil | word
+
+// Whether there's a line at a place on each of the doodles that the changes can leave.
+fn lines_shown(tab: BrowserTab) -> List<Bool> {
+  places = [(0.5, 2.3), (2.3, 0.5), (-1.68, -1.848), (0.0, 1.848), (-0.9, 1.0)]
+  places.map(((x, y)) => color_at(tab, x, y) == doodle_yellow)
+}
+
+test "however the doodle was last changed, a reload shows it as it was" {
+  set_time_limit(2m)
+  tab = open_page()
+  draw(tab, [(-1.0, 2.3), (1.0, 2.3)])
+  before = lines_shown(tab)
+  change = Change.all[each(0..Change.all.size)]
+  match change {
+    :stroke => draw(tab, [(2.3, -1.0), (2.3, 1.0)])
+    :erase => tab.click("Erase the doodle")
+    :undo => tab.click("Undo")
+    :stencil => tab.click("Target")
+    :word => {
+      tab.type("A short word", "L")
+      tab.press("enter")
+    }
+  }
+
+  // This stops any coaxing, and lays the doodle over the dots again.
+  tab.type("Data", "3")
+  changed = lines_shown(tab)
+  tab.reload()
+  expect lines_shown(tab) == changed and changed != before
+}
