@@ -65,7 +65,8 @@ The proofs say nothing of a call that panics or never ends, and `stet prove` lis
 - A move takes a dot at most 0.15% of the way from the plot's center to its edge, apart from rounding. That grows to six times as far if the dots are slow to arrive, and grows with their number beyond 400.
 - Each set of figures has its own gallery, since a morph between two sets would change them. Two sets of data share one only if they also have as many dots, with as many decimals.
 - The dots stop when they arrive, when they get no nearer, or after about ten seconds. A morph then ends on the saved dots exactly.
-- Stop here saves the dots as they are, with their verdict. Choosing something else while they creep saves nothing. A doodle that hasn't been coaxed isn't kept after a reload.
+- Stop here saves the dots as they are, with their verdict. Choosing something else while they creep saves nothing.
+- The doodle that was changed last, in any tab, is kept for the next visit, though its Undo steps aren't. Pairs that haven't been plotted yet are kept until their tab is closed.
 - Only the five figures are kept, so a coaxed exam score can go over 100.
 
 ## Stet's parts

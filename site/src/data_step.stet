@@ -1,5 +1,6 @@
 // Choosing, pasting and forgetting data.
 import icons { Icon }
+import storage
 import widgets/dialog
 import ./dataset { Dataset }
 import ./library
@@ -10,8 +11,16 @@ import ./studio
 
 var is_pasting = false
 
-// This outlasts the dialog, so that closing it by accident loses nothing.
-var draft = ""
+// The draft outlasts the dialog and a reload, so that an accident loses nothing. It has no notice,
+// since one that's too large to keep is already reported as too large to plot.
+live kept_draft = storage.slot("draft", "", area: :session, shows_notice: false)
+var draft = @kept_draft.value
+
+task keep_draft {
+  restart on @draft
+
+  if @draft != @kept_draft.value { @kept_draft.set(@draft) }
+}
 
 type Reading = blank | usable(Dataset) | unusable(message: Text)
 

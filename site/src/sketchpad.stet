@@ -1,5 +1,7 @@
 // The doodle as it was drawn, and the stroke that's being drawn now. The pad lies over the plot,
 // and extends `usual_reach` each way however wide the plot is, so a doodle stays put on the screen.
+import json { Json }
+import storage
 import extra/undo
 import ./doodle { Doodle, Stroke, ring }
 import ./plane { Point, usual_reach }
@@ -12,7 +14,8 @@ const tap_radius = 0.06
 const least_movement = 0.025
 
 // Only a ready-made sketch has a title.
-pub data Sketch { doodle: Doodle = Doodle {}, title: Text? = none } where is_on_pad(doodle)
+pub data Sketch is Json { doodle: Doodle = Doodle {}, title: Text? = none }
+  where is_on_pad(doodle) and (doodle.is_empty() or doodle.length() > 0.0)
 
 // A tap at the edge leaves a ring that's partly beyond it.
 fn is_on_pad(doodle: Doodle) -> Bool {
@@ -26,7 +29,10 @@ pub fn Sketch.of(stencil: Stencil) -> Sketch {
 // `earlier` is what the stroke will be added to.
 type Pen { pointer_id: Int, earlier: List<Stroke>, stroke: Stroke }
 
-pub var sketch = Sketch.of(:dolphin)
+// Each open tab has its own sketch, and the one that was changed last is kept for the next visit.
+live kept = storage.slot("sketch", Sketch.of(:dolphin))
+
+pub var sketch = @kept.value
 pub var history = undo.History<Sketch>.new(max_steps: 100)
 var pen: Pen? = none
 
@@ -34,6 +40,12 @@ pub live lines = if @pen is some(pen) {
   Doodle { strokes: pen.earlier + [pen.stroke] }
 } else {
   @sketch.doodle
+}
+
+task keep_sketch {
+  restart on @sketch
+
+  if @sketch != @kept.value { @kept.set(@sketch) }
 }
 
 pub fn replace_with(next: Sketch) {

@@ -1,4 +1,4 @@
-import test_tabs { BrowserTab, css, open_tab }
+import test_tabs { BrowserTab, css, open_tab, wait }
 import ./page_helpers {
   color_at, doodle_yellow, draw, let_dots_settle, open_page, pixel_at, plot_pairs,
 }
@@ -97,6 +97,23 @@ test "a doodle that hasn't been coaxed outlasts a reload" {
   draw(tab, [(-1.0, 2.3), (1.0, 2.3)])
   tab.reload()
   expect color_at(tab, 0.5, 2.3) == doodle_yellow
+}
+
+test "a kept doodle that's been damaged gives way to the dolphin" {
+  tab = open_page()
+  (end, is_sound) = each(("1", true), ("0", false), ("1e300", false))
+  text = `{"doodle":{"strokes":[[{"x":0,"y":0},{"x":END,"y":0}]]}}`
+  tab.store(:local, "sketch", text.replace("END", end))
+  tab.reload()
+  expect (color_at(tab, -1.68, -1.848) == doodle_yellow) != is_sound
+}
+
+test "drawing in one tab leaves another tab's doodle alone" {
+  (one, other) = (open_page(), open_page())
+  draw(one, [(-1.0, 2.3), (1.0, 2.3)])
+  draw(other, [(2.3, -1.0), (2.3, 1.0)])
+  wait(1s)
+  expect color_at(one, 0.5, 2.3) == doodle_yellow and color_at(one, 2.3, 0.5) != doodle_yellow
 }
 
 type Change = stroke | erase | undo | stencil | word
