@@ -55,6 +55,41 @@ test "pasted pairs are plotted even if they can't be saved" {
   expect shown_figures(tab) == their_figures and tab.value("Data") == "4"
 }
 
+test "a picture can be found again, though its data wasn't saved when it was made" {
+  set_time_limit(2m)
+  tab = open_page()
+  if each(false, true) {
+    tab.set_storage_full(true)
+    plot_pairs(tab, three_pairs)
+    tab.set_storage_full(false)
+  } else {
+    plot_pairs(tab, three_pairs)
+    other = open_page()
+    other.click("Forget this data")
+    other.click("Forget")
+  }
+
+  make_picture(tab, "Star")
+  tab.reload()
+  expect tab.count(css("option")) == 5
+  tab.type("Data", "4")
+  expect tile_titles(tab) == ["Original", "Star"]
+}
+
+test "undoing a picture's deletion brings it back, though its data has been forgotten since" {
+  set_time_limit(2m)
+  tab = open_page()
+  plot_pairs(tab, three_pairs)
+  make_picture(tab, "Star")
+  tab.click("Delete")
+  tab.click("Forget this data")
+  tab.click("Forget")
+  tab.click(css(".toast button", text: "Undo"))
+  expect tab.count(css("option")) == 5
+  tab.type("Data", "4")
+  expect tile_titles(tab) == ["Original", "Star"]
+}
+
 test "each set of data has its own gallery, and switching abandons any coaxing" {
   set_time_limit(2m)
   tab = open_page()
