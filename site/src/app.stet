@@ -2,6 +2,7 @@ import widgets/dialog
 import widgets/shortcuts
 import widgets/toasts
 import widgets/tooltips
+import ./album
 import ./controls { CoaxingStep, DrawingStep }
 import ./data_step { DataStep }
 import ./gallery { Gallery }
@@ -14,6 +15,10 @@ import ./studio
 
 // Forgetting data deletes its pictures, and can't be undone.
 claim before library.forget(_) { dialog.confirm returned true }
+
+// A picture can only be reached through its data, which may not have been saved or may be
+// forgotten.
+claim before album.save(_) { library.keep called }
 
 const commands = [shortcuts.Command { id: "undo", label: "Undo", keys: "mod+z" }]
 

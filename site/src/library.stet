@@ -14,8 +14,13 @@ pub fn last_chosen() -> Dataset {
   @datasets.first_where(dataset => dataset == @chosen.value) else samples[0]
 }
 
-pub fn choose(take dataset: Dataset) {
+// Adds it to the list, unless it's there already.
+pub fn keep(dataset: Dataset) {
   if not @datasets.has(dataset) { @pasted.change(all => all.push(dataset)) }
+}
+
+pub fn choose(take dataset: Dataset) {
+  keep(dataset)
   @chosen.set(dataset)
 }
 
