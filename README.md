@@ -32,7 +32,7 @@ Any three dots lie on an ellipse around their center, and sliding all three alon
 - A saved picture is accepted for a gallery just when it has as many dots as the data, in the same units and with the same figures. A morph that isn't interrupted ends on its target's dots exactly. That it does end is only tested.
 - A picture's fit is measured from its own dots and doodle. It counts every dot, and never has more on the lines than there are. Which dots are on the lines, and how much is covered, are only tested.
 - A fit is judged good just when 90% of the dots were found on the lines and 90% of the doodle was found covered, and poor just when either is under 70%. Worse measurements never get a kinder verdict, and every fit that isn't good has an explanation. The words and colors that show a verdict are only tested.
-- Pasted data is only forgotten after a yes in a dialog. This proof relies on Stet's experimental model of a page.
+- The step that forgets a set of data and its pictures is only taken after a yes in a dialog, and a picture is only saved after the step that keeps a set of data. That each is given the right set, and that nothing else removes one, are only tested. These proofs rely on Stet's experimental model of a page.
 
 The proofs say nothing of a call that panics or never ends, and `stet prove` lists the assumption that `Fit.of` and `Picture.cloud` return. They stop at the values, and don't cover what the page draws from them.
 
@@ -67,6 +67,7 @@ The proofs say nothing of a call that panics or never ends, and `stet prove` lis
 - The dots stop when they arrive, when they get no nearer, or after about ten seconds. A morph then ends on the saved dots exactly.
 - Stop here saves the dots as they are, with their verdict. Choosing something else while they creep saves nothing.
 - The doodle that was changed last, in any tab, is kept for the next visit, though its Undo steps aren't. Pairs that haven't been plotted yet are kept until their tab is closed.
+- Saving a picture saves its data again, if that had been forgotten or couldn't be saved before.
 - Only the five figures are kept, so a coaxed exam score can go over 100.
 
 ## Stet's parts

@@ -16,8 +16,7 @@ import ./studio
 // Forgetting data deletes its pictures, and can't be undone.
 claim before library.forget(_) { dialog.confirm returned true }
 
-// A picture can only be reached through its data, which may not have been saved or may be
-// forgotten.
+// A picture can only be reached through its data, so that has to be saved too.
 claim before album.save(_) { library.keep called }
 
 const commands = [shortcuts.Command { id: "undo", label: "Undo", keys: "mod+z" }]

@@ -14,9 +14,10 @@ pub fn last_chosen() -> Dataset {
   @datasets.first_where(dataset => dataset == @chosen.value) else samples[0]
 }
 
-// Adds it to the list, unless it's there already.
+// Saves it, unless that's been done. After a save has failed, it may be listed and not saved.
 pub fn keep(dataset: Dataset) {
-  if not @datasets.has(dataset) { @pasted.change(all => all.push(dataset)) }
+  if samples.has(dataset) or (@datasets.has(dataset) and not @pasted.has_failed) { return }
+  @pasted.change(all => if not all.has(dataset) { all.push(dataset) })
 }
 
 pub fn choose(take dataset: Dataset) {

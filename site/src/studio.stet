@@ -93,8 +93,13 @@ fn finish(doodle: Doodle, ending: Ending) {
     ending,
   }
 
-  album.save(picture)
+  save(picture, @dataset)
   @subject = subject_for(picture)
+}
+
+fn save(picture: Picture, source: Dataset) {
+  library.keep(source)
+  album.save(picture)
 }
 
 fn subject_for(picture: Picture) -> Subject {
@@ -168,14 +173,15 @@ task tour {
 
 pub fn rename(picture: Picture, title: Str) {
   renamed = Picture { ..picture, title }
-  album.save(renamed)
+  save(renamed, @dataset)
   if @shown_id == picture.id { @subject = subject_for(renamed) }
 }
 
 pub action delete(picture: Picture) {
   overlap if running
 
+  source = copy @dataset
   album.remove(picture)
   visit(:original)
-  if await toasts.show_with_button("Deleted “{picture.title}”", "Undo") { album.save(picture) }
+  if await toasts.show_with_button("Deleted “{picture.title}”", "Undo") { save(picture, source) }
 }
