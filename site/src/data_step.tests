@@ -90,6 +90,23 @@ test "undoing a picture's deletion brings it back, though its data has been forg
   expect tile_titles(tab) == ["Original", "Star"]
 }
 
+// Saves two sets of data, changes the first place where the first one's text has `sound`, and
+// returns the sets that are then listed.
+fn listed_after_damage(sound: Str, damaged: Str) -> List<Text> {
+  tab = open_page()
+  plot_pairs(tab, three_pairs)
+  plot_pairs(tab, "Day,Rain\n1,7\n2,4\n4,9")
+  saved = tab.stored(:local, "pasted") else panic("they were saved")
+  (before, some(after)) = saved.cut_text(sound) else panic("that's in the text")
+  tab.store(:local, "pasted", "{before}{damaged}{after}")
+  tab.reload()
+  tab.texts(css("option"))[4..]
+}
+
+test "a saved number that's too long doesn't take the other data with it" {
+  expect listed_after_damage("5000000", "5000000000000") == ["Rain by Day (3)"]
+}
+
 test "each set of data has its own gallery, and switching abandons any coaxing" {
   set_time_limit(2m)
   tab = open_page()
