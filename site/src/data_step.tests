@@ -107,6 +107,21 @@ test "a saved number that's too long doesn't take the other data with it" {
   expect listed_after_damage("5000000", "5000000000000") == ["Rain by Day (3)"]
 }
 
+test "whichever part of a saved set is damaged, just that set is left out" {
+  (sound, damaged) = each(
+    (`"Age"`, "7"),
+    (`"y_name"`, `"why"`),
+    (`"places":2`, `"places":13`),
+    (`"step":1000`, `"step":0`),
+    // With this step, the figures wouldn't be those of the numbers that are listed.
+    (`"step":1000`, `"step":2000`),
+    (`"dots":[`, `"dots":[null,`),
+    (`"dots":[`, `"dots":[],"was":[`),
+    ("100000,", "1.5,"),
+  )
+  expect listed_after_damage(sound, damaged) == ["Rain by Day (3)"]
+}
+
 test "each set of data has its own gallery, and switching abandons any coaxing" {
   set_time_limit(2m)
   tab = open_page()
