@@ -39,7 +39,8 @@ The proofs say nothing of a call that panics or never ends, and `stet prove` lis
 **Checked at run time**
 
 - That a morph's target has the figures of the data that's on the plot.
-- That saved dots, which may have been damaged, have at most twelve digits. A picture or a set of data that breaks this is left out.
+- That saved dots, which may have been damaged, have at most twelve digits, and are on a decimal grid. A picture or a set of data that breaks this is left out, and the others are kept.
+- That a doodle lies on the plot while it's being drawn, and when it's been kept from an earlier visit.
 
 **Only tested**
 

@@ -18,6 +18,7 @@ pub fn Dataset.cloud(self) -> Cloud? {
   // The plot divides by the spreads.
   claim if result is some(cloud) { cloud.figures.spread_x > 0 and cloud.figures.spread_y > 0 }
 
+  if not (@scales.x.is_decimal() and @scales.y.is_decimal()) { return none }
   cloud = try Cloud.of(@dots, @scales)
   if cloud.figures.spread_x > 0 and cloud.figures.spread_y > 0 { cloud } else { none }
 }

@@ -22,6 +22,9 @@ pub type Step = Int where 1 <= it <= 1_000_000_000_000
 pub data Scale is Json { places: Places, step: Step }
 pub data Scales is Json { x: Scale, y: Scale }
 
+// This is only false if a saved scale has been damaged.
+pub fn Scale.is_decimal(self) -> Bool { @step == 10.pow(@step.ilog10()) }
+
 // How many decimals a dot has on this axis.
 pub fn Scale.decimals(self) -> Int { @places + @step.ilog10() }
 
