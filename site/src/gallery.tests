@@ -81,6 +81,23 @@ test "two tabs that coax at the same time each keep their picture" {
   }
 }
 
+test "a name that's given in one tab isn't lost by deleting and undoing in another" {
+  set_time_limit(2m)
+  one = open_page()
+  one.type("Data", "3")
+  make_picture(one, "Star")
+  other = open_page()
+  other.click(tile("Star"))
+  let_dots_settle(other)
+  one.click("Rename")
+  one.type("Name", "Polaris")
+  one.press("enter")
+  expect becomes_true(2s, () => tile_titles(other) == ["Original", "Polaris"])
+  other.click("Delete")
+  other.click(css(".toast button", text: "Undo"))
+  expect tile_titles(other) == ["Original", "Polaris"]
+}
+
 // An earlier version saved a fit with each picture. This one's is false, since the line is only on
 // one of the dots.
 const flattering_picture = """
