@@ -30,6 +30,11 @@ pub live is_coaxing = @stage.activity is :tailoring(_, _, _) | :creeping(_, _)
 tested claim @stage.original == @original
 tested claim if @subject is :picture(shown) and not @is_moving { @cloud == shown.cloud }
 
+// The picture that's shown is the one in the gallery, and not a copy that's out of date.
+tested claim if @subject is :picture(shown) {
+  @pictures.all(saved => saved.id != shown.picture.id or saved == shown.picture)
+}
+
 task animate {
   run while @is_moving
 
