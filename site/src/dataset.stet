@@ -12,7 +12,8 @@ pub fn Dataset.cloud(self) -> Cloud? {
   claim if result is some(cloud) { cloud.dots == @dots and cloud.scales == @scales }
 
   // Unless each step is a power of ten, the figures aren't those of the dots as they're written.
-  spec is_decimal = [@scales.x, @scales.y].all(scale => any n in 0..=12 { scale.step == 10.power(n) })
+  spec is_decimal =
+    [@scales.x, @scales.y].all(scale => any n in 0..=12 { scale.step == 10.power(n) })
   claim if result is not none { is_decimal }
 
   // The plot divides by the spreads.

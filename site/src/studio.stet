@@ -17,9 +17,18 @@ pub live original = @dataset.cloud() else panic("the library has only data that 
 pub live pictures = album.pictures_of(@original)
 
 pub var stage = Stage(@original)
-pub var subject = Subject.sketch
+var picked = Subject.sketch
 pub var may_lean = true
 pub var is_touring = false
+
+// A picture may have been renamed since it was picked, here or in another tab.
+pub live subject: Subject = if @picked is :picture(shown)
+    and @pictures.first_where(picture => picture.id == shown.picture.id) is some(saved)
+    and saved != shown.picture {
+  subject_for(saved)
+} else {
+  @picked
+}
 
 pub live cloud = @stage.cloud
 pub live shown_id: Text? = if @subject is :picture(shown) { shown.picture.id } else { none }
@@ -99,7 +108,7 @@ fn finish(doodle: Doodle, ending: Ending) {
   }
 
   save(picture, @dataset)
-  @subject = subject_for(picture)
+  @picked = subject_for(picture)
 }
 
 fn save(picture: Picture, source: Dataset) {
@@ -117,7 +126,7 @@ fn subject_for(picture: Picture) -> Subject {
 pub fn show_sketch() {
   @is_touring = false
   @stage.stop()
-  @subject = :sketch
+  @picked = :sketch
 }
 
 pub fn allow_leaning(is_allowed: Bool) {
@@ -153,7 +162,7 @@ pub fn visit(destination: Subject) {
 }
 
 fn morph_to(destination: Subject) {
-  @subject = destination
+  @picked = destination
   @stage.morph_to(if destination is :picture(exhibit) { exhibit.cloud } else { @original })
 }
 
@@ -176,11 +185,7 @@ task tour {
   @is_touring = false
 }
 
-pub fn rename(picture: Picture, title: Str) {
-  renamed = Picture { ..picture, title }
-  save(renamed, @dataset)
-  if @shown_id == picture.id { @subject = subject_for(renamed) }
-}
+pub fn rename(picture: Picture, title: Str) { save(Picture { ..picture, title }, @dataset) }
 
 pub action delete(picture: Picture) {
   overlap if running
