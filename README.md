@@ -29,6 +29,8 @@ Any three dots lie on an ellipse around their center, and sliding all three alon
 - An accepted move changes just its three dots, and a refused one changes nothing.
 - Each figure is the exact value, rounded to its last digit, with a half going away from zero.
 - A column's figures get the decimals that are given below, by its exact spread. Turning pasted text into that column, and putting its dots on a grid with those decimals, are only tested.
+- A set of data is plotted just when it has 3 to 2,000 dots on a decimal grid, and both spreads show.
+- Coaxing ends with the doodle that the dots were creeping toward. That this doodle is the one that was drawn, shifted and stretched, is only tested.
 - A saved picture is accepted for a gallery just when it has as many dots as the data, in the same units and with the same figures. A morph that isn't interrupted ends on its target's dots exactly. That it does end is only tested.
 - A picture's fit is measured from its own dots and doodle. It counts every dot, and never has more on the lines than there are. Which dots are on the lines, and how much is covered, are only tested.
 - A fit is judged good just when 90% of the dots were found on the lines and 90% of the doodle was found covered, and poor just when either is under 70%. Worse measurements never get a kinder verdict, and every fit that isn't good has an explanation. The words and colors that show a verdict are only tested.

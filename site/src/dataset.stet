@@ -1,6 +1,7 @@
 import json { Json }
 import ./cloud { Cloud }
-import ./dots { Dot, Scales }
+import ./dots { Dot, Scales, max_dots, min_dots }
+import ./figures { Figures, are_figures_of }
 
 // Pairs of numbers as they were given, before any coaxing.
 pub data Dataset is Json { x_name: Text, y_name: Text, scales: Scales, dots: List<Dot> }
@@ -12,12 +13,20 @@ pub fn Dataset.cloud(self) -> Cloud? {
   claim if result is some(cloud) { cloud.dots == @dots and cloud.scales == @scales }
 
   // Unless each step is a power of ten, the figures aren't those of the dots as they're written.
-  spec is_decimal =
-    [@scales.x, @scales.y].all(scale => any n in 0..=12 { scale.step == 10.power(n) })
+  spec is_decimal = @scales.x.is_decimal() and @scales.y.is_decimal()
   claim if result is not none { is_decimal }
 
   // The plot divides by the spreads.
   claim if result is some(cloud) { cloud.figures.spread_x > 0 and cloud.figures.spread_y > 0 }
+
+  // Nothing else is turned away.
+  claim every figures: Figures {
+    can_be_plotted = is_decimal
+      and min_dots <= @dots.size <= max_dots
+      and figures.spread_x > 0
+      and figures.spread_y > 0
+    if can_be_plotted and are_figures_of(figures, @dots, @scales) { result?.figures == figures }
+  }
 
   if not (@scales.x.is_decimal() and @scales.y.is_decimal()) { return none }
   cloud = try Cloud.of(@dots, @scales)

@@ -23,7 +23,15 @@ pub data Scale is Json { places: Places, step: Step }
 pub data Scales is Json { x: Scale, y: Scale }
 
 // This is only false if a saved scale has been damaged.
-pub fn Scale.is_decimal(self) -> Bool { @step == 10.pow(@step.ilog10()) }
+pub fn Scale.is_decimal(self) -> Bool {
+  claim result == any zeros in 0..=12 { @step == 10.power(zeros) }
+
+  for zeros in 0..=12 {
+    if @step == 10.pow(zeros) { return true }
+  }
+
+  false
+}
 
 // How many decimals a dot has on this axis.
 pub fn Scale.decimals(self) -> Int { @places + @step.ilog10() }

@@ -79,6 +79,16 @@ pub fn Stage.advance(edit self, seconds: F64) -> Doodle? {
 
   // Only coaxing gives a result to save, and only as it ends.
   claim (result is not none) == (old @activity is :creeping(_, _) and @activity is :resting)
+
+  // The fit is judged against the doodle that the dots were heading for.
+  claim if old @activity is :creeping(goal, _) {
+    if @activity is :creeping(doodle, _) {
+      identical(doodle, goal)
+    } else {
+      identical(result, some(goal))
+    }
+  }
+
   claim if old @activity is :resting { identical(self, old self) }
 
   if edit @activity is :tailoring(_, pattern, progress) {
