@@ -48,3 +48,9 @@ test "each thumbnail shows its own dots" {
     expect has_every_dot == is_its_own
   }
 }
+
+test "a line of sorted dots shows on the plot" {
+  tab = open_page()
+  plot_pairs(tab, List.filled_by(2_000, i => "{i},{2 * i}").join("\n"))
+  expect List.filled_by(20, i => F64(i) / 20.0).count(x => color_at(tab, x, x).g > 160) >= 10
+}
