@@ -54,3 +54,27 @@ test "a line of sorted dots shows on the plot" {
   plot_pairs(tab, List.filled_by(2_000, i => "{i},{2 * i}").join("\n"))
   expect List.filled_by(20, i => F64(i) / 20.0).count(x => color_at(tab, x, x).g > 160) >= 10
 }
+
+test "dots show on the plot and its thumbnail, however many there are and in whatever order" {
+  set_time_limit(2m)
+  count = each(300, 2_000)
+  leap = each(1, -1, 2, 777)
+  lines = List.filled_by(count, i => {
+    x = (i * leap).floor_mod(count)
+    "{x},{(2 * x - count).abs()}"
+  })
+
+  tab = open_page()
+  tab.click("Erase the doodle")
+  plot_pairs(tab, lines.join("\n"))
+  centers = points_of(cloud_of(lines.join("\n")))
+  for canvas in [css("#plot"), css(".gallery canvas")] {
+    scale = tab.bounding_box(canvas).width / 5.0
+    brightness = List.filled_by(20, i => centers[i * count / 20]).sum(point => {
+      Int(tab.color_at(canvas, (2.5 + point.x) * scale, (2.5 - point.y) * scale).g)
+    })
+
+    // Rims cover some of them, but on average they're nearer to a dot's color than to the sea's.
+    expect brightness / 20 > (Int(dot_green.g) + open_sea.g) / 2
+  }
+}
