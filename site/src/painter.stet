@@ -87,11 +87,22 @@ pub fn Painter.dots(self, points: [Point], is_stray: fn(Int) -> Bool) {
   @pen.stroke_style = sea
   @pen.line_width = radius * 0.5
   for index, point in points {
-    @pen.fill_style = if is_stray(index) { stray_color } else { dot_color }
-    at = @pixel(point)
-    @pen.begin_path()
-    @pen.arc(at.x, at.y, radius, 0, tau)
+    @circle(point, radius, is_stray(index))
     @pen.stroke()
     @pen.fill()
   }
+
+  // In sorted data each rim paints out the dot before it, so every dot's middle is painted again.
+  for index, point in points {
+    @circle(point, radius * 0.5, is_stray(index))
+    @pen.fill()
+  }
+}
+
+// Traces a dot, ready to be filled.
+fn Painter.circle(self, center: Point, radius: F64, is_stray: Bool) {
+  @pen.fill_style = if is_stray { stray_color } else { dot_color }
+  at = @pixel(center)
+  @pen.begin_path()
+  @pen.arc(at.x, at.y, radius, 0, tau)
 }

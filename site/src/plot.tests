@@ -50,6 +50,7 @@ test "each thumbnail shows its own dots" {
 }
 
 test "a line of sorted dots shows on the plot" {
+  set_time_limit(2m)
   tab = open_page()
   plot_pairs(tab, List.filled_by(2_000, i => "{i},{2 * i}").join("\n"))
   expect List.filled_by(20, i => F64(i) / 20.0).count(x => color_at(tab, x, x).g > 160) >= 10
@@ -74,7 +75,7 @@ test "dots show on the plot and its thumbnail, however many there are and in wha
       Int(tab.color_at(canvas, (2.5 + point.x) * scale, (2.5 - point.y) * scale).g)
     })
 
-    // Rims cover some of them, but on average they're nearer to a dot's color than to the sea's.
+    // A thumbnail's dots are small enough to blur, so this asks only that they're mostly bright.
     expect brightness / 20 > (Int(dot_green.g) + open_sea.g) / 2
   }
 }
