@@ -29,7 +29,7 @@ Any three dots lie on an ellipse around their center, and sliding all three alon
 - An accepted move changes just its three dots, and a refused one changes nothing.
 - Each figure is the exact value, rounded to its last digit, with a half going away from zero.
 - A column's figures get the decimals that are given below, by its exact spread. Turning pasted text into that column, and putting its dots on a grid with those decimals, are only tested.
-- A set of data is plotted just when it has 3 to 2,000 dots on a decimal grid, and both spreads show.
+- A set of data can be plotted just when it has 3 to 2,000 dots on a decimal grid, and both spreads show.
 - Coaxing ends with the doodle that the dots were creeping toward. That this doodle is the one that was drawn, shifted and stretched, is only tested.
 - A saved picture is accepted for a gallery just when it has as many dots as the data, in the same units and with the same figures. A morph that isn't interrupted ends on its target's dots exactly. That it does end is only tested.
 - A picture's fit is measured from its own dots and doodle. It counts every dot, and never has more on the lines than there are. Which dots are on the lines, and how much is covered, are only tested.
@@ -42,7 +42,7 @@ The proofs say nothing of a call that panics or never ends, and `stet prove` lis
 
 - That a morph's target has the figures of the data that's on the plot.
 - That saved dots, which may have been damaged, have at most twelve digits, and are on a decimal grid. A picture or a set of data that breaks this is left out, and the others are kept.
-- That a doodle lies on the plot while it's being drawn, and when it's been kept from an earlier visit.
+- That a doodle lies on the plot and has some length, whenever it's changed or read back from an earlier visit.
 
 **Only tested**
 
@@ -51,7 +51,8 @@ The proofs say nothing of a call that panics or never ends, and `stet prove` lis
 - That the doodle is shifted and stretched to suit the figures.
 - The fit's measurements, which are compared with a plain version.
 - The limits that are given below. The distances, the decimals and the size of a number are tried on both sides of their edges, and the strides, stretches and times at their limits.
-- That the dots on the plot are of the chosen data, and that a report is about those very dots. This is checked after each event of every page test.
+- That the dots on the plot are of the chosen data, and that a report is about those very dots and has the gallery's title for them. This is checked after each event of every page test.
+- That the grid leaves the dots room, and that the reason given for a poor fit is the true one.
 - Each verdict's headline, flag and explanation. Its color is read from the style sheet, and not from the screen.
 - Drawing, the gallery, saving, and the layout on a phone.
 
@@ -72,6 +73,12 @@ The proofs say nothing of a call that panics or never ends, and `stet prove` lis
 - The doodle that was changed last, in any tab, is kept for the next visit, though its Undo steps aren't. Pairs that haven't been plotted yet are kept until their tab is closed.
 - Saving a picture saves its data again, if that had been forgotten or couldn't be saved before.
 - Only the five figures are kept, so a coaxed exam score can go over 100.
+
+## Questions for the owner
+
+- Should someone with only a keyboard be able to draw freehand? They can borrow a shape or type a word. Drawing would take a pen that the arrow keys move.
+- Should Bring the doodle back fetch the doodle of the picture that's shown? It returns to the last doodle on the pad, so a look at the gallery never replaces work in hand. But an older picture's doodle can't be edited or coaxed again.
+- Should a tutor be able to set bounds, such as 0 to 100 for a score? There are none, and with them many doodles would fit poorly.
 
 ## Stet's parts
 

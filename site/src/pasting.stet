@@ -19,7 +19,8 @@ pub fn Problem.message(self) -> Text {
     :not_a_pair(line) =>
       "Line {line} should have just two numbers, like 3.5, 72. Separate each pair in the same way."
     :not_a_number(line, cell) => "On line {line}, “{cell}” isn’t a number."
-    :unclear(line, cell) => "On line {line}, “{cell}” could be read in two ways. Write all decimals with the same mark, and thousands with none."
+    :unclear(line, cell) => "On line {line}, “{cell}” could be read in two ways. "
+      + "Write all decimals with the same mark, and thousands with none."
     :too_large(line) => "Line {line} has a number of a trillion or more. Try larger units."
     :too_few(count) => "It takes at least {min_dots} pairs, and this has {count}."
     :too_many(count) =>
