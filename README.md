@@ -6,6 +6,7 @@ A web page that coaxes a scatterplot into any shape you draw, while its means, s
 2. **Doodle on the plot,** borrow a shape, or type a short word.
 3. **Press Coax the dots.** The doodle shifts and stretches to suit the figures, the dots creep onto it, and the page says how well they fit.
 4. **Morph.** Each result goes into a gallery, which is kept in this browser. Pick a picture, or press Play all.
+5. **Make a class sheet,** with the pictures side by side to guess at, print and hand out.
 
 **Numbers** lists the dots and downloads them, so that a student can check the figures in a spreadsheet. To see a poor fit, try Anscombe's eleven dots, or the ice cream sales with leaning switched off.
 
@@ -72,13 +73,35 @@ The proofs say nothing of a call that panics or never ends, and `stet prove` lis
 - Stop here saves the dots as they are, with their verdict. Choosing something else while they creep saves nothing.
 - The doodle that was changed last, in any tab, is kept for the next visit, though its Undo steps aren't. Pairs that haven't been plotted yet are kept until their tab is closed.
 - Saving a picture saves its data again, if that had been forgotten or couldn't be saved before.
-- Only the five figures are kept, so a coaxed exam score can go over 100.
+- Only the five figures are kept, and there are no bounds, so a coaxed exam score can go over 100.
+- Freehand drawing takes a pointer. With a keyboard, borrow a shape or type a word.
+- Back to my last doodle returns to the last doodle on the pad, whichever picture is shown.
 
-## Questions for the owner
+## The class sheet
 
-- Should someone with only a keyboard be able to draw freehand? They can borrow a shape or type a word. Drawing would take a pen that the arrow keys move.
-- Should Bring the doodle back fetch the doodle of the picture that's shown? It returns to the last doodle on the pad, so a look at the gallery never replaces work in hand. But an older picture's doodle can't be edited or coaxed again.
-- Should a tutor be able to set bounds, such as 0 to 100 for a score? There are none, and with them many doodles would fit poorly.
+**These always hold**
+
+- Every panel has the data's number of dots and five figures, and every number under it is that of the very dots that it draws, and that the file gives for its letter.
+- A hidden panel gives nothing away, on screen, on paper or to a screen reader: not its dots, title, verdict or quartiles, nor whether it's the original.
+- Using the sheet never changes the data, a picture or the dots on the plot. Dots that are moving when it opens carry on, and are saved as usual.
+
+**What it does**
+
+- A sheet has up to twelve gallery entries, counting Original. It begins with Original and the newest eleven pictures, in gallery order. With fewer than two panels, it says so and offers no Print or download.
+- A newly ticked entry goes last, and Shuffle gives a different, random order. Ticking, unticking and Shuffle letter the panels afresh from A, and nothing else changes a letter.
+- The panels share their axes, which are wide enough for every dot on the sheet, hidden or not. Each has its title, any verdict that isn't good, and each column's least value, quartiles and greatest value. Those are QUARTILE.INC's exact values, rounded as the column's mean is.
+- A hidden panel has only its letter, empty axes, number of dots and five figures. While any is hidden, the ticks and the rest of the page are out of sight.
+- Print gives the sheet as it stands, dark on white under the data's title, with no buttons and no panel cut by the end of a page.
+- The file is a CSV that's named after the data's title. It has a row for each dot of each panel, hidden or not, in order of letter, and no pictures' titles.
+- Each set of data remembers its panels, their letters and which are hidden, in every tab, until it's forgotten. A new picture is listed unticked. A deleted one leaves the sheet, and Undo returns it with its letter.
+
+**What the ticket left open**
+
+- If the panels were lettered afresh between a deletion and its Undo, the picture comes back unticked.
+- Hide the plots and Reveal all also apply to a deleted picture that Undo may return. Shuffle works while panels are hidden, and each stays hidden or revealed under its new letter.
+- Two sets of data that share a gallery each have their own sheet.
+- A sheet closes if its data is forgotten in another tab.
+- While the sheet is open, pasting and Ctrl+Z don't reach the page behind it.
 
 ## Stet's parts
 
