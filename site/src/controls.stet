@@ -78,7 +78,7 @@ table NextStep | label: Str {
   coax         | "Coax the dots"
   wait         | "Fitting the doodle…"
   stop         | "Stop here"
-  edit_again   | "Bring the doodle back"
+  edit_again   | "Back to my last doodle"
 }
 
 live next_step: NextStep = match (studio.stage.activity, studio.subject) {

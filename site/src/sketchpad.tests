@@ -47,7 +47,7 @@ test "a doodle that was drawn over an outlier can be brought back" {
   draw(tab, [(-2.0, -2.0), (2.0, -2.0), (2.0, 2.0), (-2.0, 2.0), (-2.0, -2.0)])
   tab.click("Coax the dots")
   let_dots_settle(tab)
-  tab.click("Bring the doodle back")
+  tab.click("Back to my last doodle")
   expect color_at(tab, 0.5, 2.0) == doodle_yellow
 }
 

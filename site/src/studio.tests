@@ -112,7 +112,7 @@ test "drawing on a result starts a new doodle, unless the old one is brought bac
   tab.click("Coax the dots")
   let_dots_settle(tab)
   is_brought_back = each(false, true)
-  if is_brought_back { tab.click("Bring the doodle back") }
+  if is_brought_back { tab.click("Back to my last doodle") }
   draw(tab, [(2.3, -1.0), (2.3, 1.0)])
   expect (color_at(tab, 0.5, 2.3) == doodle_yellow) == is_brought_back
 }
