@@ -61,7 +61,7 @@ pub spec fn describes(figures: Figures, sums: Sums, scales: Scales) -> Bool {
 }
 
 // A half rounds away from zero.
-spec fn is_nearest(whole: Int, top: Int, bottom: Int) -> Bool {
+pub spec fn is_nearest(whole: Int, top: Int, bottom: Int) -> Bool {
   excess = 2 * (whole * bottom - top)
   if top >= 0 { -bottom < excess <= bottom } else { -bottom <= excess < bottom }
 }
@@ -129,7 +129,7 @@ pub fn Totals.figures(self, scales: Scales) -> Figures? {
   }
 }
 
-fn mean(sum: i128, count: Int, step: Step) -> Int {
+pub fn mean(sum: i128, count: Int, step: Step) -> Int {
   require count >= 1
   claim is_nearest(result, sum, count * step)
 
