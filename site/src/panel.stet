@@ -1,0 +1,112 @@
+// What a class sheet has under each letter. The dots of a hidden panel are private to this file, so
+// the page can't draw what it mustn't show.
+import ./cloud { Cloud, holds_still }
+import ./figures { Figures, are_figures_of }
+import ./fit { Fit, Verdict }
+import ./lineup { Entry, Lineup, Place }
+import ./picture { Picture }
+import ./plane { points_of, reach_for, usual_reach }
+import ./quartiles { Quartiles, are_quartiles_of }
+
+// All that tells one panel from another. The original has no verdict.
+pub data Contents { title: Text, verdict: Verdict?, cloud: Cloud, x: Quartiles, y: Quartiles }
+
+// `index` is that of its place in the lineup, and `contents` is none while it's hidden.
+pub type Panel {
+  pub readonly index: Size,
+  pub readonly dot_count: Size,
+  pub readonly figures: Figures,
+  pub readonly contents: Contents?,
+  cloud: Cloud,
+}
+  // Every number is that of the panel's own dots.
+  claim @dot_count == @cloud.dots.size and are_figures_of(@figures, @cloud.dots, @cloud.scales)
+  claim if @contents is some(contents) {
+    contents.cloud == @cloud
+      and are_quartiles_of(contents.x, @cloud.dots.map(dot => dot.x), @cloud.scales.x.step)
+      and are_quartiles_of(contents.y, @cloud.dots.map(dot => dot.y), @cloud.scales.y.step)
+  }
+
+pub fn Panel.letter(self) -> Text { "{Char('A' + u8(@index))}" }
+
+// The panels in order of letter. `pictures` is the gallery of `original`.
+pub fn panels_of(lineup: Lineup, original: Cloud, pictures: [Picture]) -> List<Panel> {
+  claim every panel in result {
+    panel.index < lineup.places.size
+      and is_faithful(panel, lineup.places[panel.index], original, pictures)
+  }
+
+  claim every i in 1..result.size { result[i - 1].index < result[i].index }
+
+  // Only a picture that has left the gallery has no panel.
+  claim every index, place in lineup.places {
+    if is_in_gallery(place.entry, pictures) { result.any(panel => panel.index == index) }
+  }
+
+  var panels = List<Panel>()
+  for index, place in lineup.places {
+    if panel_at(index, place, original, pictures) is some(panel) { panels.push(panel) }
+  }
+
+  panels
+}
+
+spec fn is_in_gallery(entry: Entry, pictures: [Picture]) -> Bool {
+  if entry is :picture(id) { pictures.any(picture => picture.id == id) } else { true }
+}
+
+// Whether a panel has the data's figures and its own entry's dots, and shows them unless it's
+// hidden.
+spec fn is_faithful(panel: Panel, place: Place, original: Cloud, pictures: [Picture]) -> Bool {
+  is_of_entry = match place.entry {
+    :original => panel.cloud == original
+      and (if panel.contents is some(shown) { shown.title == "Original" and shown.verdict is none })
+    :picture(id) => any picture in pictures {
+      picture.id == id
+        and panel.cloud.dots == picture.dots
+        and (if panel.contents is some(shown) {
+          shown.title == picture.title
+            and shown.verdict == Fit.of(points_of(panel.cloud), picture.doodle).verdict()
+        })
+    }
+  }
+
+  is_of_entry
+    and holds_still(original, panel.cloud)
+    and panel.dot_count == original.dots.size
+    and panel.figures == original.figures
+    and (panel.contents is none) == place.is_hidden
+}
+
+fn panel_at(index: Size, place: Place, original: Cloud, pictures: [Picture]) -> Panel? {
+  claim (result is not none) == is_in_gallery(place.entry, pictures)
+  claim if result is some(panel) {
+    panel.index == index and is_faithful(panel, place, original, pictures)
+  }
+
+  :picture(id) = place.entry else return Panel(index, place.is_hidden, "Original", none, original)
+  picture = try pictures.first_where(picture => picture.id == id)
+  exhibit = picture.exhibit(original) else panic("it's in the gallery of this data")
+  Panel(index, place.is_hidden, picture.title, exhibit.fit.verdict(), exhibit.cloud)
+}
+
+fn Panel.new(index: Size, is_hidden: Bool, title: Str, verdict: Verdict?, cloud: Cloud) -> Panel {
+  contents: Contents? = if is_hidden {
+    none
+  } else {
+    Contents {
+      title,
+      verdict,
+      cloud,
+      x: Quartiles.of(cloud.dots.map(dot => dot.x), cloud.scales.x.step),
+      y: Quartiles.of(cloud.dots.map(dot => dot.y), cloud.scales.y.step),
+    }
+  }
+
+  Panel { index, dot_count: cloud.dots.size, figures: cloud.figures, contents, cloud }
+}
+
+// How far the axes that the panels share extend. Hidden dots count too, so revealing moves nothing.
+pub fn shared_reach(panels: [Panel]) -> F64 {
+  panels.map(panel => reach_for(points_of(panel.cloud))).max() else usual_reach
+}

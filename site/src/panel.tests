@@ -1,0 +1,52 @@
+import ./doodle { Doodle }
+import ./helpers { cloud_of }
+
+// These have the same five figures, and other quartiles.
+const original_pairs = "0,0\n0,3\n3,0\n1,1"
+const mirrored_pairs = "2,2\n2,-1\n-1,2\n1,1"
+
+fn picture_of(id: Str, pairs: Str) -> Picture {
+  cloud = cloud_of(pairs)
+  Picture {
+    id,
+    title: "Picture {id}",
+    made_at: Moment.from_ms(0),
+    scales: cloud.scales,
+    dots: cloud.dots,
+    doodle: Doodle {},
+    ending: :upright,
+  }
+}
+
+fn summary(panel: Panel) -> Text {
+  contents = panel.contents else return "{panel.letter()} is hidden"
+  "{panel.letter()} {contents.title}, {contents.verdict?.title else "no verdict"}, {contents.x.median}"
+}
+
+test "each panel has its own title, verdict and quartiles, and a deleted picture leaves a gap" {
+  panels = panels_of(Lineup.first(["1", "2"]), cloud_of(original_pairs), [
+    picture_of("2", mirrored_pairs),
+    picture_of("3", original_pairs),
+  ])
+  expect panels.map(summary) == ["A Original, no verdict, 50", "C Picture 2, Poor fit, 150"]
+}
+
+test "a hidden panel keeps just its letter, its number of dots and its figures" {
+  original = cloud_of(original_pairs)
+  var lineup = Lineup.first(["1"])
+  lineup.set_all_hidden(true)
+  lineup.reveal_at(1)
+  panels = panels_of(lineup, original, [picture_of("1", mirrored_pairs)])
+  expect panels.map(summary) == ["A is hidden", "B Picture 1, Poor fit, 150"]
+  expect panels.all(panel => panel.dot_count == 4 and panel.figures == original.figures)
+}
+
+test "the axes reach an outlier in any panel, hidden or not" {
+  // One column is a lone 9 among zeros, and the other has the same figures with no outlier.
+  spiked = List.filled_by(9, i => "{i},{if i == 4 { 9 } else { 0 }}").join("\n")
+  even = "0,4\n1,4\n2,-2\n3,-2\n4,1\n5,-2\n6,-2\n7,4\n8,4"
+  var lineup = Lineup.first(["1"])
+  lineup.set_all_hidden(each(false, true))
+  expect shared_reach(panels_of(lineup, cloud_of(even), [])) == 2.5
+  expect shared_reach(panels_of(lineup, cloud_of(even), [picture_of("1", spiked)])) > 8.0 / 3.0
+}
