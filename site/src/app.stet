@@ -10,6 +10,8 @@ import ./lesson { Lesson }
 import ./library
 import ./plot { Plot }
 import ./report { Report }
+import ./sheet
+import ./sheet_dialog { SheetDialog }
 import ./sketchpad
 import ./studio
 
@@ -26,11 +28,12 @@ view Page() {
 
   <main
     on.keydown={
+      if sheet.is_open { return }
       if @listener.press(event, commands) is not none and sketchpad.history.can_undo() {
         studio.undo()
       }
     }
-    on.paste={if not event.in_text_field { data_step.open_with(event.text) }}
+    on.paste={if not (event.in_text_field or sheet.is_open) { data_step.open_with(event.text) }}
   >
     <header class="masthead">
       <h1>"Same Statistics, " <em>"Different Dolphin"</em></h1>
@@ -47,6 +50,7 @@ view Page() {
       <Gallery/>
     </div>
     <Lesson/>
+    <SheetDialog/>
     <dialog.ConfirmDialog/>
     <toasts.ToastList/>
     <tooltips.Tooltips/>

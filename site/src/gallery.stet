@@ -1,10 +1,12 @@
 // The original data and the pictures that have been made from it, to morph between.
 import browser
 import icons { Icon }
+import ./binder
 import ./cloud { Cloud }
 import ./painter { Painter }
 import ./picture { Picture }
 import ./plane { points_of, reach_for }
+import ./sheet
 import ./studio
 
 pub view Gallery() {
@@ -35,6 +37,9 @@ pub view Gallery() {
         "These all have the same five figures. Pick one to morph into it."
       }
     </p>
+    <button disabled={studio.pictures.is_empty() or binder.is_loading} on.click={sheet.open()}>
+      <Icon name={icons.layout_grid}/>"Class sheet"
+    </button>
   </section>
 }
 

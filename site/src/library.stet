@@ -2,6 +2,7 @@
 import json
 import storage
 import ./album
+import ./binder
 import ./cloud { are_alike }
 import ./dataset { Dataset }
 import ./samples { samples }
@@ -42,9 +43,11 @@ pub fn choose(take dataset: Dataset) {
   @chosen.set(dataset)
 }
 
-// Its pictures go too, unless other data has the same figures and so shares its gallery.
+// Its class sheet goes too. So do its pictures, unless other data has the same figures and so
+// shares its gallery.
 pub fn forget(dataset: Dataset) {
   @pasted.change(all => all.retain(other => other != dataset))
+  binder.forget(dataset)
   original = dataset.cloud() else return
   if @datasets.any(other => other.cloud() is some(twin) and are_alike(twin, original)) { return }
   for picture in album.pictures_of(original) { album.remove(picture) }

@@ -1,0 +1,16 @@
+// One panel of a class sheet.
+import ./panel { Panel }
+
+pub view PanelCard(panel: Panel) {
+  <article class="panel" aria-label="Panel {panel.letter()}">
+    <header>
+      <h3>
+        <span class="letter">{panel.letter()}</span>
+        if panel.contents is some(contents) { " " <span>{contents.title}</span> }
+      </h3>
+      if panel.contents?.verdict is some(verdict) and verdict != :good {
+        <span class="verdict" class.poor={verdict == :poor}>{verdict.title}</span>
+      }
+    </header>
+  </article>
+}

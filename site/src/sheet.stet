@@ -1,0 +1,56 @@
+// The chosen data's class sheet, and all that can be done to it.
+import random
+import ./binder
+import ./lineup { Entry, Lineup }
+import ./panel { Panel, panels_of }
+import ./studio
+
+pub var is_open = false
+
+live key = binder.key_of(studio.dataset)
+pub live lineup: Lineup? = if @is_open { binder.lineup_at(@key) } else { none }
+
+live gallery: List<Entry> =
+  [Entry.original] + studio.pictures.map(picture => Entry.picture(picture.id))
+
+pub live panels: List<Panel> = if @lineup is some(lineup) {
+  panels_of(lineup, studio.original, studio.pictures)
+} else {
+  []
+}
+
+pub live has_enough_panels = @panels.size >= 2
+
+// The first lineup is saved at once, so that a picture that's made later doesn't join it.
+pub fn open() {
+  if binder.lineup_at(@key) is none {
+    binder.save(@key, Lineup.first(studio.pictures.map(picture => picture.id)))
+  }
+
+  @is_open = true
+}
+
+pub fn close() { @is_open = false }
+
+task close_if_forgotten {
+  run while @is_open and @lineup is none
+
+  close()
+}
+
+fn change<R: Owned>(make_change: fn(edit Lineup) -> R) -> R {
+  var next = @lineup else panic("only an open sheet has controls")
+  answer = make_change(edit next)
+  binder.save(@key, next)
+  answer
+}
+
+// Returns false if the sheet is full.
+pub fn tick(entry: Entry) -> Bool { change(it => it.tick(entry, @gallery)) }
+
+pub fn untick(entry: Entry) { change(it => it.untick(entry, @gallery)) }
+
+pub fn shuffle() {
+  var rng = random.new(Random.bytes(8).load_le64(0))
+  change(it => it.shuffle(@gallery, edit rng))
+}
