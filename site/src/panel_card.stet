@@ -1,7 +1,8 @@
 // One panel of a class sheet.
 import ./panel { Panel }
+import ./panel_plot { Axes, PanelPlot }
 
-pub view PanelCard(panel: Panel) {
+pub view PanelCard(panel: Panel, axes: Axes) {
   <article class="panel" aria-label="Panel {panel.letter()}">
     <header>
       <h3>
@@ -12,5 +13,6 @@ pub view PanelCard(panel: Panel) {
         <span class="verdict" class.poor={verdict == :poor}>{verdict.title}</span>
       }
     </header>
+    <PanelPlot axes={axes} cloud={panel.contents?.cloud}/>
   </article>
 }

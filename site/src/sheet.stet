@@ -2,7 +2,9 @@
 import random
 import ./binder
 import ./lineup { Entry, Lineup }
-import ./panel { Panel, panels_of }
+import ./panel { Panel, panels_of, shared_reach }
+import ./panel_plot { Axes }
+import ./plane { Plane }
 import ./studio
 
 pub var is_open = false
@@ -17,6 +19,13 @@ pub live panels: List<Panel> = if @lineup is some(lineup) {
   panels_of(lineup, studio.original, studio.pictures)
 } else {
   []
+}
+
+pub live axes = Axes {
+  x_name: studio.dataset.x_name,
+  y_name: studio.dataset.y_name,
+  plane: Plane.of(studio.original),
+  reach: shared_reach(@panels),
 }
 
 pub live has_enough_panels = @panels.size >= 2

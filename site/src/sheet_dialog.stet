@@ -25,7 +25,7 @@ pub view SheetDialog() {
     }
     <div class="panels">
       for panel in sheet.panels key panel.index {
-        <PanelCard panel={panel}/>
+        <PanelCard panel={panel} axes={sheet.axes}/>
       }
     </div>
   </dialog.Dialog>

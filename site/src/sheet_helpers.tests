@@ -1,9 +1,11 @@
 import json
 import test_tabs { BrowserTab, css, role }
+import vectors { vec2 }
 import ./dataset { Dataset }
 import ./doodle { Doodle }
 import ./page_helpers { make_picture, open_page }
 import ./picture { Picture }
+import ./plane { Point }
 
 // Anscombe's eleven dots are the quickest to coax.
 pub fn page_with(stencils: [Str]) -> BrowserTab {
@@ -35,3 +37,48 @@ pub fn store_copies(tab: BrowserTab, dataset: Dataset, count: Int) {
 pub fn headings(tab: BrowserTab) -> List<Text> { tab.texts(css(".panel h3")) }
 pub fn toggle(tab: BrowserTab, title: Str) { tab.click(role(:checkbox, title)) }
 pub fn is_ticked(tab: BrowserTab, title: Str) -> Bool { tab.is_checked(role(:checkbox, title)) }
+
+pub fn in_panel(letter: Str, selector: Str) -> Text { "[aria-label='Panel {letter}'] {selector}" }
+
+fn number_in(text: Str?) -> F64 { text?.to_float() else panic("that's a number") }
+
+// Where a panel's dots are in its square, which is 100 each way from the top left.
+pub fn drawn_spots(tab: BrowserTab, letter: Str) -> List<Point> {
+  path = tab.attribute(css(in_panel(letter, ".dots")), "d") else panic("the dots are a path")
+  path[1..].split('M').list().map(step => {
+    (x, y) = step.cut('h').0.cut(' ')
+    vec2(number_in(x), number_in(y))
+  })
+}
+
+// Reads a place along "x" or "y" as a student would, by the numbers on that axis.
+fn read_off(tab: BrowserTab, letter: Str, axis: Str, places: [F64]) -> List<F64> {
+  selector = in_panel(letter, ".{axis}-number")
+  marks = tab.texts(css(selector)).map(label => {
+    (number_in(tab.attribute(css(selector, text: label), axis)), number_in(label))
+  })
+
+  (first, last) = (marks[0], marks[marks.size - 1])
+  places.map(place => first.1 + (place - first.0) * (last.1 - first.1) / (last.0 - first.0))
+}
+
+// Whether a panel draws just these pairs, each within `slack` of where its axes put it.
+pub fn draws(tab: BrowserTab, letter: Str, pairs: [Point], slack: Point) -> Bool {
+  spots = drawn_spots(tab, letter)
+  xs = read_off(tab, letter, "x", spots.map(spot => spot.x))
+  ys = read_off(tab, letter, "y", spots.map(spot => spot.y))
+  if spots.size != pairs.size { return false }
+  for i, pair in pairs {
+    if (xs[i] - pair.x).abs() > slack.x or (ys[i] - pair.y).abs() > slack.y { return false }
+  }
+
+  true
+}
+
+// The last two numbers of each row.
+pub fn pairs_in(rows: [Text]) -> List<Point> {
+  rows.map(row => {
+    cells = row.split(',').list()
+    vec2(number_in(cells[cells.size - 2]), number_in(cells[cells.size - 1]))
+  })
+}
