@@ -5,6 +5,7 @@
   border-radius: var(--radius);
   font-size: max(0.95rem, 1.12vw);
   font-variant-numeric: tabular-nums;
+  container-type: inline-size;
 }
 
 header { display: flex; gap: 0.5em; align-items: center; justify-content: space-between; }
@@ -13,3 +14,15 @@ h3 { margin: 0; font-size: 1.3em; line-height: 1.2; }
 
 .verdict { flex: none; padding: 0 0.45em; border-radius: 0.4em; background: #ffcd66; color: #051a2c; font-weight: 600; }
 .verdict.poor { background: #ff9b93; }
+
+.panel-figures { display: grid; grid-template-columns: 1fr 1fr; gap: 0.1em 1em; margin: 0.4em 0 0; }
+.panel-figures div { display: flex; flex-wrap: wrap; gap: 0 0.3em; align-items: baseline; }
+dt { min-width: 5.2em; color: inherit; font-size: 0.9em; font-weight: 400; }
+dd { margin: 0; font-size: 1em; font-weight: 700; }
+
+/* Long numbers get smaller type and names wrap, so that no column is scrolled to or cut off. */
+.quartiles { margin: 0.4em 0 0; padding: 0; overflow: visible; font-size: min(1em, 100cqi / (7 + 0.62 * var(--digits))); }
+.quartiles :global(table) { width: 100%; min-width: 0; font-size: inherit; }
+.quartiles :global(:is(th, td)) { position: static; height: auto; padding: 0.1em 0 0.1em 0.5em; color: inherit; font-size: inherit; }
+.quartiles :global(:is(th, td):first-child) { padding-left: 0; font-size: 0.9em; overflow-wrap: normal; white-space: normal; }
+.quartiles :global(th) { font-size: 0.9em; font-weight: 600; white-space: normal; }

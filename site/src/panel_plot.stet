@@ -1,6 +1,7 @@
 // A panel's scatterplot. It's SVG, so that it's sharp on paper and takes the page's colors.
 import vectors { vec2 }
 import ./cloud { Cloud }
+import ./panel { Contents }
 import ./plane { Plane, Point, Tick, points_of }
 
 // What the panels of a sheet have in common. `reach` is how far the plot extends from the means.
@@ -39,12 +40,12 @@ fn Axes.path_of(self, cloud: Cloud) -> Text {
 
 fn dot_width(count: Size) -> F64 { (30.0 / F64(count).sqrt()).clamp(1.1, 3.2) }
 
-// With no `cloud`, the axes are empty.
-pub view PanelPlot(axes: Axes, cloud: Cloud?) {
+// With no `contents`, the axes are empty.
+pub view PanelPlot(axes: Axes, contents: Contents?) {
   (across, up) = (axes.plane.x.ticks(axes.reach), axes.plane.y.ticks(axes.reach))
   overhang = max(label_width(across) / 2.0 - 0.08 * side, 0.0) + margin
   left = max(label_width(up) + margin, overhang)
-  kind = if cloud is none { "Empty axes" } else { "A scatterplot" }
+  kind = if contents is none { "Empty axes" } else { "A scatterplot" }
 
   <div class="chart" role="img" aria-label="{kind} of {axes.y_name} by {axes.x_name}">
     <div class="y-title">"↑ {axes.y_name}"</div>
@@ -67,8 +68,12 @@ pub view PanelPlot(axes: Axes, cloud: Cloud?) {
         <text class="y-number" x={-margin} y={y}>{tick.label}</text>
       }
       <rect width={side} height={side}/>
-      if cloud is some(shown) {
-        <path class="dots" d={axes.path_of(shown)} stroke-width={dot_width(shown.dots.size)}/>
+      if contents is some(shown) {
+        <path
+          class="dots"
+          d={axes.path_of(shown.cloud)}
+          stroke-width={dot_width(shown.cloud.dots.size)}
+        />
       }
     </svg>
     <div class="x-title">"{axes.x_name} →"</div>

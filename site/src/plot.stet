@@ -8,7 +8,7 @@ import ./plane { Plane, Point, points_of, reach_for, usual_reach }
 import ./sketchpad
 import ./studio
 
-const figure_names: List<Text> = [
+pub const figure_names: List<Text> = [
   "Mean of x", "Mean of y", "Spread of x", "Spread of y", "Correlation",
 ]
 

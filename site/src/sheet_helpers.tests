@@ -82,3 +82,13 @@ pub fn pairs_in(rows: [Text]) -> List<Point> {
     vec2(number_in(cells[cells.size - 2]), number_in(cells[cells.size - 1]))
   })
 }
+
+// The five figures, and then the number of dots.
+pub fn figures_under(tab: BrowserTab, letter: Str) -> List<Text> {
+  tab.texts(css(in_panel(letter, "dd")))
+}
+
+// The five values of x, and those of y.
+pub fn quartiles_under(tab: BrowserTab, letter: Str) -> List<Text> {
+  [2, 3].map(column => tab.texts(css(in_panel(letter, "td:nth-child({column})"))).join(", "))
+}
