@@ -1,21 +1,10 @@
 import test_tabs { css, wait }
 import ./page_helpers {
-  download, headline, let_dots_settle, open_page, plot_pairs, shown_figures, tile,
+  download, headline, let_dots_settle, open_page, plot_pairs, shown_figures, spreadsheet_figures,
+  tile,
 }
 
 with test_tabs
-
-// Works out the figures as a spreadsheet would, with none of the page's own code.
-fn spreadsheet_figures(file: Str) -> List<Text> {
-  rows = file.lines()[1..].map(line => line.split(',').list().filter_map(cell => cell.to_float()))
-  n = F64(rows.size)
-  (mean_x, mean_y) = (rows.sum(row => row[0]) / n, rows.sum(row => row[1]) / n)
-  spread_x = (rows.sum(row => (row[0] - mean_x).powi(2)) / (n - 1.0)).sqrt()
-  spread_y = (rows.sum(row => (row[1] - mean_y).powi(2)) / (n - 1.0)).sqrt()
-  covariance = rows.sum(row => (row[0] - mean_x) * (row[1] - mean_y)) / (n - 1.0)
-  [mean_x, mean_y, spread_x, spread_y].map(figure => figure.to_fixed(2))
-    + [(covariance / spread_x / spread_y).to_fixed(3)]
-}
 
 test "the table and the download have the dots' numbers" {
   tab = open_page()

@@ -1,5 +1,6 @@
 // What a class sheet has under each letter. The dots of a hidden panel are private to this file, so
 // the page can't draw what it mustn't show.
+import csv
 import ./cloud { Cloud, holds_still }
 import ./figures { Figures, are_figures_of }
 import ./fit { Fit, Verdict }
@@ -109,4 +110,19 @@ fn Panel.new(index: Size, is_hidden: Bool, title: Str, verdict: Verdict?, cloud:
 // How far the axes that the panels share extend. Hidden dots count too, so revealing moves nothing.
 pub fn shared_reach(panels: [Panel]) -> F64 {
   panels.map(panel => reach_for(points_of(panel.cloud))).max() else usual_reach
+}
+
+// The dots of every panel, hidden or not. Only the names need guarding, in case a spreadsheet would
+// run one as a formula.
+pub fn csv_of(panels: [Panel], x_name: Str, y_name: Str) -> Text {
+  var heading = csv.Writer.for_people(','), body = csv.Writer.for_programs(',')
+  heading.write_row(["set", x_name, y_name])
+  for panel in panels {
+    (letter, scales) = (panel.letter(), panel.cloud.scales)
+    for dot in panel.cloud.dots {
+      body.write_row([letter, scales.x.coordinate_text(dot.x), scales.y.coordinate_text(dot.y)])
+    }
+  }
+
+  heading.take_text() + body.take_text()
 }

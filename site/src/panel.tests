@@ -50,3 +50,21 @@ test "the axes reach an outlier in any panel, hidden or not" {
   expect shared_reach(panels_of(lineup, cloud_of(even), [])) == 2.5
   expect shared_reach(panels_of(lineup, cloud_of(even), [picture_of("1", spiked)])) > 8.0 / 3.0
 }
+
+test "the file has hidden dots too, and a name in it can't run as a formula" {
+  var lineup = Lineup.first(["1", "2"])
+  lineup.set_all_hidden(true)
+  panels = panels_of(lineup, cloud_of(original_pairs), [picture_of("2", mirrored_pairs)])
+  rows = csv.rows(csv_of(panels, "=1+1", "Pay, gross"), ',')
+  expect rows.map(row => row.join("|")) == [
+    "set|'=1+1|Pay, gross",
+    "A|0.00000|0.00000",
+    "A|0.00000|3.00000",
+    "A|3.00000|0.00000",
+    "A|1.00000|1.00000",
+    "C|2.00000|2.00000",
+    "C|2.00000|-1.00000",
+    "C|-1.00000|2.00000",
+    "C|1.00000|1.00000",
+  ]
+}

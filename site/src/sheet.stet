@@ -1,8 +1,9 @@
 // The chosen data's class sheet, and all that can be done to it.
+import browser
 import random
 import ./binder
 import ./lineup { Entry, Lineup }
-import ./panel { Panel, panels_of, shared_reach }
+import ./panel { Panel, csv_of, panels_of, shared_reach }
 import ./panel_plot { Axes }
 import ./plane { Plane }
 import ./studio
@@ -62,4 +63,9 @@ pub fn untick(entry: Entry) { change(it => it.untick(entry, @gallery)) }
 pub fn shuffle() {
   var rng = random.new(Random.bytes(8).load_le64(0))
   change(it => it.shuffle(@gallery, edit rng))
+}
+
+pub fn download() {
+  text = csv_of(@panels, studio.dataset.x_name, studio.dataset.y_name)
+  Files.download(File([text], "{studio.dataset.title()}.csv"))
 }

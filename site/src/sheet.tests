@@ -1,7 +1,5 @@
 import test_tabs { BrowserTab, becomes_true, css, role, wait }
-import ./page_helpers {
-  download, headline, let_dots_settle, make_picture, open_page, plot_pairs, tile, tile_titles,
-}
+import ./page_helpers { headline, let_dots_settle, make_picture, open_page, plot_pairs, tile }
 import ./samples { samples }
 import ./sheet_helpers { headings, is_ticked, page_with, store_copies, toggle }
 
@@ -15,15 +13,17 @@ fn delete(tab: BrowserTab, title: Str) {
   tab.click("Delete")
 }
 
-test "a sheet takes a picture to open, and two panels to shuffle" {
+test "a sheet takes a picture to open, and two panels to hand out" {
   set_time_limit(2m)
   tab = page_with([])
   expect tab.is_disabled("Class sheet")
   make_picture(tab, "Dolphin")
   tab.click("Class sheet")
   expect headings(tab) == ["A Original", "B Dolphin"] and tab.texts(css(".verdict")) == ["Poor fit"]
+  expect tab.is_visible("Download the sheet")
   toggle(tab, "Dolphin")
   expect tab.is_visible("A sheet needs at least two panels.") and tab.is_disabled("Shuffle")
+  expect not tab.is_visible("Download the sheet")
   toggle(tab, "Original")
   tab.reload()
   tab.click("Class sheet")

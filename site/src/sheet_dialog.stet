@@ -16,6 +16,11 @@ pub view SheetDialog() {
         <button disabled={not sheet.has_enough_panels} on.click={sheet.shuffle()}>
           <Icon name={icons.shuffle}/>"Shuffle"
         </button>
+        if sheet.has_enough_panels {
+          <button on.click={sheet.download()}>
+            <Icon name={icons.download}/>"Download the sheet"
+          </button>
+        }
         <button on.click={sheet.close()}><Icon name={icons.x}/>"Close"</button>
       </div>
     </header>

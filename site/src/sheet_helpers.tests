@@ -92,3 +92,13 @@ pub fn figures_under(tab: BrowserTab, letter: Str) -> List<Text> {
 pub fn quartiles_under(tab: BrowserTab, letter: Str) -> List<Text> {
   [2, 3].map(column => tab.texts(css(in_panel(letter, "td:nth-child({column})"))).join(", "))
 }
+
+pub fn download_sheet(tab: BrowserTab) -> Text {
+  tab.click("Download the sheet")
+  tab.downloads().last()?.text() else panic("there was a download")
+}
+
+// A letter's rows without the letter, which are as Numbers gives them.
+pub fn rows_for(file: Str, letter: Str) -> List<Text> {
+  file.lines().filter(row => row.starts_with("{letter},")).map(row => "{row[2..]}")
+}
