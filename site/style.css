@@ -44,6 +44,13 @@ h2 { margin: 0; font-size: 1.2rem; }
 .pairs { height: 14rem; font-family: ui-monospace, monospace; field-sizing: fixed; }
 .step p { margin: 0; }
 
+@media screen {
+  :root:has(.class-sheet) { overflow: hidden; }
+}
+
+/* While a class is guessing, anything but the sheet could name a picture, and even a toast does. */
+.guessing > :not(.class-sheet), .guessing .toasts { visibility: hidden; }
+
 @media (max-width: 60rem) {
   main { grid-template: "masthead masthead" "controls plot" "controls gallery" 1fr "lesson lesson" / 18rem minmax(0, var(--plot-width)); }
 }

@@ -27,6 +27,7 @@ view Page() {
   var listener = shortcuts.Listener()
 
   <main
+    class.guessing={sheet.is_guessing}
     on.keydown={
       if sheet.is_open { return }
       if @listener.press(event, commands) is not none and sketchpad.history.can_undo() {

@@ -10,10 +10,11 @@ const quartile_names: List<Text> = [
   "Least", "Lower quartile", "Median", "Upper quartile", "Greatest",
 ]
 
-pub view PanelCard(panel: Panel, axes: Axes) {
+pub view PanelCard(panel: Panel, axes: Axes, on.uncover) {
   scales = Scales { x: axes.plane.x.scale, y: axes.plane.y.scale }
 
-  <article class="panel" aria-label="Panel {panel.letter()}">
+  // With a tabindex, it takes the focus when its Reveal button goes.
+  <article class="panel" aria-label="Panel {panel.letter()}" tabindex="-1">
     <header>
       <h3>
         <span class="letter">{panel.letter()}</span>
@@ -21,6 +22,9 @@ pub view PanelCard(panel: Panel, axes: Axes) {
       </h3>
       if panel.contents?.verdict is some(verdict) and verdict != :good {
         <span class="verdict" class.poor={verdict == :poor}>{verdict.title}</span>
+      }
+      if panel.contents is none {
+        <button class="primary small" on.click={on.uncover()}>"Reveal {panel.letter()}"</button>
       }
     </header>
     <PanelPlot axes={axes} contents={panel.contents}/>
@@ -62,6 +66,7 @@ view QuartileTable(letter: Str, contents: Contents, axes: Axes) {
     table={@table}
     label="Quartiles of {letter}"
     cards={false}
+    tabindex="-1"
     style.--digits={@digits}
   />
 }

@@ -30,6 +30,7 @@ pub live axes = Axes {
 }
 
 pub live has_enough_panels = @panels.size >= 2
+pub live is_guessing = @panels.any(panel => panel.contents is none)
 
 // The first lineup is saved at once, so that a picture that's made later doesn't join it.
 pub fn open() {
@@ -64,6 +65,9 @@ pub fn shuffle() {
   var rng = random.new(Random.bytes(8).load_le64(0))
   change(it => it.shuffle(@gallery, edit rng))
 }
+
+pub fn set_all_hidden(is_hidden: Bool) { change(it => it.set_all_hidden(is_hidden)) }
+pub fn reveal_panel(panel: Panel) { change(it => it.reveal_at(panel.index)) }
 
 pub fn download() {
   text = csv_of(@panels, studio.dataset.x_name, studio.dataset.y_name)

@@ -1,17 +1,9 @@
-import test_tabs { BrowserTab, becomes_true, css, role, wait }
+import test_tabs { becomes_true, css, role, wait }
 import ./page_helpers { headline, let_dots_settle, make_picture, open_page, plot_pairs, tile }
 import ./samples { samples }
-import ./sheet_helpers { headings, is_ticked, page_with, store_copies, toggle }
+import ./sheet_helpers { delete, headings, is_ticked, page_with, store_copies, toggle, undo_button }
 
 with test_tabs
-
-const undo_button = css(".toast button", text: "Undo")
-
-fn delete(tab: BrowserTab, title: Str) {
-  tab.click(tile(title))
-  let_dots_settle(tab)
-  tab.click("Delete")
-}
 
 test "a sheet takes a picture to open, and two panels to hand out" {
   set_time_limit(2m)

@@ -1,7 +1,7 @@
 .class-sheet { overflow-wrap: anywhere; }
 
 header { display: flex; flex-wrap: wrap; gap: 0.6rem 1.5rem; align-items: center; justify-content: space-between; margin-bottom: 0.8rem; }
-h2 { margin: 0; font-size: clamp(1.3rem, 2.2vw, 2.4rem); }
+h2 { margin: 0; font-size: clamp(1.3rem, 2.2vw, 2.4rem); outline: none; }
 .tools { display: flex; flex-wrap: wrap; gap: 0.4rem; }
 
 .ticks { display: flex; flex-flow: row wrap; gap: 0.4rem 1.2rem; margin: 0 0 0.8rem; }

@@ -11,10 +11,21 @@ pub view SheetDialog() {
 
   <dialog.Dialog class="class-sheet" aria-label="Class sheet" on.close={sheet.close()}>
     <header>
-      <h2>{studio.dataset.title()}</h2>
+      // If the focus began on Shuffle, a second press of Enter would spoil the letters.
+      <h2 tabindex="-1" autofocus>{studio.dataset.title()}</h2>
       <div class="tools">
         <button disabled={not sheet.has_enough_panels} on.click={sheet.shuffle()}>
           <Icon name={icons.shuffle}/>"Shuffle"
+        </button>
+        // These two are never disabled outright, so that they keep the keyboard's focus.
+        <button
+          aria-disabled={sheet.panels.all(panel => panel.contents is none)}
+          on.click={sheet.set_all_hidden(true)}
+        >
+          <Icon name={icons.eye_off}/>"Hide the plots"
+        </button>
+        <button aria-disabled={not sheet.is_guessing} on.click={sheet.set_all_hidden(false)}>
+          <Icon name={icons.eye}/>"Reveal all"
         </button>
         if sheet.has_enough_panels {
           <button on.click={sheet.download()}>
@@ -24,13 +35,13 @@ pub view SheetDialog() {
         <button on.click={sheet.close()}><Icon name={icons.x}/>"Close"</button>
       </div>
     </header>
-    <Ticks lineup={lineup}/>
+    if not sheet.is_guessing { <Ticks lineup={lineup}/> }
     if not sheet.has_enough_panels {
       <p class="alert warning" role="alert">"A sheet needs at least two panels."</p>
     }
     <div class="panels">
       for panel in sheet.panels key panel.index {
-        <PanelCard panel={panel} axes={sheet.axes}/>
+        <PanelCard panel={panel} axes={sheet.axes} on.uncover={sheet.reveal_panel(panel)}/>
       }
     </div>
   </dialog.Dialog>

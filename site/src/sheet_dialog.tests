@@ -1,12 +1,10 @@
-import test_tabs { BrowserTab, css }
+import test_tabs { BrowserTab, becomes_true, css, role }
 import vectors { vec2 }
-import ./page_helpers {
-  download, let_dots_settle, make_picture, open_page, plot_pairs, spreadsheet_figures, tile,
-}
+import ./page_helpers { download, make_picture, open_page, plot_pairs, spreadsheet_figures }
 import ./pasting { read_pairs }
 import ./sheet_helpers {
-  download_sheet, draws, figures_under, headings, is_ticked, pairs_in, quartiles_under, rows_for,
-  store_copies, toggle,
+  delete, download_sheet, draws, figures_under, headings, is_ticked, pairs_in, quartiles_under,
+  rows_for, page_with, store_copies, toggle, undo_button,
 }
 
 with test_tabs
@@ -64,9 +62,7 @@ test "each letter's rows in the file give its panel's plot and every number unde
   tab.click("Close")
   expect download(tab) == numbers[3]
 
-  tab.click(tile("Dolphin"))
-  let_dots_settle(tab)
-  tab.click("Delete")
+  delete(tab, "Dolphin")
   tab.click("Class sheet")
   expect_file_to_match(tab, ["A", "C", "D"])
   tab.click("Shuffle")
@@ -89,4 +85,78 @@ test "the largest sheet has twelve panels of 2,000 dots, and they're all in the 
     start = if i == 0 { 0 } else { i + 2 }
     expect rows_for(file, letter) == numbers[start..] + numbers[..start]
   }
+}
+
+// Whether anything that shows names an entry or its verdict.
+fn gives_away(tab: BrowserTab, words: [Str]) -> Bool {
+  words.any(word => tab.screen().contains(word))
+}
+
+test "hidden panels differ only by letter, and each stays as it was left through a reload" {
+  set_time_limit(2m)
+  tab = page_with(["Dolphin", "Star", "Target"])
+  tab.click("Class sheet")
+  tab.click("Shuffle")
+  (shown, file, quartiles) = (headings(tab), download_sheet(tab), quartiles_under(tab, "C"))
+  secrets = ["Original", "Star", "Target", "Poor fit", "Median"]
+  expect secrets.all(secret => gives_away(tab, [secret])) and tab.is_visible(css(".gallery"))
+
+  tab.click("Hide the plots")
+  expect headings(tab) == ["A", "B", "C", "D"] and not gives_away(tab, secrets)
+  expect tab.count(css(".dots, .verdict, .ticks, table")) == 0
+  expect not tab.is_visible(css(".gallery, .report, #plot, .steps, .masthead, .lesson"))
+  bodies = tab.texts(css(".panel")).map(text => "{text["A Reveal A".size..]}")
+  expect bodies.all(body => body == bodies[0]) and bodies[0].ends_with("Correlation 0.816 Dots 11")
+  expect tab.count(role(:img, "Empty axes of Anscombe’s y by Anscombe’s x")) == 4
+
+  tab.click("Reveal C")
+  for _ in 0..2 {
+    expect headings(tab) == ["A", "B", shown[2], "D"] and quartiles_under(tab, "C") == quartiles
+    expect tab.count(css(".dots")) == 1 and tab.count(css("table")) == 1
+    expect tab.count(css(".ticks")) == 0 and not tab.is_visible(css(".gallery"))
+    expect download_sheet(tab) == file
+    tab.reload()
+    tab.click("Class sheet")
+  }
+
+  tab.click("Reveal all")
+  expect headings(tab) == shown and tab.is_visible(css(".ticks"))
+}
+
+test "a deleted picture isn't named while others are hidden, and comes back hidden itself" {
+  set_time_limit(2m)
+  tab = page_with(["Star", "Target"])
+  tab.click("Class sheet")
+  tab.click("Close")
+  other = open_page()
+  other.click("Class sheet")
+  delete(tab, "Star")
+  tab.click("Class sheet")
+  expect gives_away(tab, ["Deleted “Star”"])
+  other.click("Hide the plots")
+  expect becomes_true(1s, () => headings(tab) == ["A", "C"]) and not gives_away(tab, ["Star"])
+  tab.click("Close")
+  tab.click(undo_button)
+  expect becomes_true(1s, () => headings(other) == ["A", "B", "C"])
+}
+
+test "the sheet works by keyboard, and the focus is never lost" {
+  set_time_limit(2m)
+  tab = page_with(["Star"])
+  tab.press_in("Class sheet", "enter")
+  tab.press("enter")
+  expect headings(tab) == ["A Original", "B Star"]
+  for _ in 0..2 { tab.press("tab") }
+  tab.press("enter")
+  expect headings(tab) == ["A", "B"] and tab.is_focused("Hide the plots")
+  tab.press_in("Reveal A", "enter")
+  expect headings(tab) == ["A Original", "B"] and tab.is_focused(css(".panel", showing: "Original"))
+  tab.press("tab")
+  expect tab.is_focused("Reveal B")
+  tab.press("escape")
+  expect tab.is_focused("Class sheet")
+  tab.press("enter")
+  tab.press_in("Reveal all", "enter")
+  tab.press_in(role(:checkbox, "Original"), "space")
+  expect headings(tab) == ["A Star"] and tab.is_focused(role(:checkbox, "Original"))
 }

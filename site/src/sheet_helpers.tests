@@ -3,7 +3,7 @@ import test_tabs { BrowserTab, css, role }
 import vectors { vec2 }
 import ./dataset { Dataset }
 import ./doodle { Doodle }
-import ./page_helpers { make_picture, open_page }
+import ./page_helpers { let_dots_settle, make_picture, open_page, tile }
 import ./picture { Picture }
 import ./plane { Point }
 
@@ -32,6 +32,14 @@ pub fn store_copies(tab: BrowserTab, dataset: Dataset, count: Int) {
 
     tab.store_file("pictures/{picture.id}", json.encode(picture).bytes)
   }
+}
+
+pub const undo_button = css(".toast button", text: "Undo")
+
+pub fn delete(tab: BrowserTab, title: Str) {
+  tab.click(tile(title))
+  let_dots_settle(tab)
+  tab.click("Delete")
 }
 
 pub fn headings(tab: BrowserTab) -> List<Text> { tab.texts(css(".panel h3")) }
