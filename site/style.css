@@ -48,6 +48,12 @@ h2 { margin: 0; font-size: 1.2rem; }
   :root:has(.class-sheet) { overflow: hidden; }
 }
 
+@media print {
+  body:has(.class-sheet) { background: white; }
+  main:has(.class-sheet) { display: block; padding: 0; }
+  main:has(.class-sheet) > :not(.class-sheet), main:has(.class-sheet) .toasts { display: none; }
+}
+
 /* While a class is guessing, anything but the sheet could name a picture, and even a toast does. */
 .guessing > :not(.class-sheet), .guessing .toasts { visibility: hidden; }
 

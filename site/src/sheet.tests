@@ -12,10 +12,10 @@ test "a sheet takes a picture to open, and two panels to hand out" {
   make_picture(tab, "Dolphin")
   tab.click("Class sheet")
   expect headings(tab) == ["A Original", "B Dolphin"] and tab.texts(css(".verdict")) == ["Poor fit"]
-  expect tab.is_visible("Download the sheet")
+  expect tab.is_visible("Print") and tab.is_visible("Download the sheet")
   toggle(tab, "Dolphin")
   expect tab.is_visible("A sheet needs at least two panels.") and tab.is_disabled("Shuffle")
-  expect not tab.is_visible("Download the sheet")
+  expect not tab.is_visible("Print") and not tab.is_visible("Download the sheet")
   toggle(tab, "Original")
   tab.reload()
   tab.click("Class sheet")

@@ -14,3 +14,10 @@ h2 { margin: 0; font-size: clamp(1.3rem, 2.2vw, 2.4rem); outline: none; }
 @media screen {
   .class-sheet { inset: 0; width: 100%; max-width: none; height: 100%; max-height: none; margin: 0; padding: 1rem; border: 0; border-radius: 0; }
 }
+
+@media print {
+  .class-sheet { padding: 0; color-scheme: light; color: black; background: white; }
+  .tools, .ticks { display: none; }
+  h2 { font-size: 16pt; }
+  .panels { display: block; orphans: 1; widows: 1; }
+}

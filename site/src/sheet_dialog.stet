@@ -28,6 +28,7 @@ pub view SheetDialog() {
           <Icon name={icons.eye}/>"Reveal all"
         </button>
         if sheet.has_enough_panels {
+          <button on.click={Window.print()}><Icon name={icons.printer}/>"Print"</button>
           <button on.click={sheet.download()}>
             <Icon name={icons.download}/>"Download the sheet"
           </button>

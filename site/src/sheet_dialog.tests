@@ -160,3 +160,25 @@ test "the sheet works by keyboard, and the focus is never lost" {
   tab.press_in(role(:checkbox, "Original"), "space")
   expect headings(tab) == ["A Star"] and tab.is_focused(role(:checkbox, "Original"))
 }
+
+test "paper has just the sheet as it stands, under the data's title" {
+  set_time_limit(2m)
+  tab = page_with(["Dolphin", "Star"])
+  tab.set_dark_mode(true)
+  delete(tab, "Star")
+  tab.click("Class sheet")
+  tab.click("Print")
+  left_out = css("button, input, .toast, .masthead, .gallery, .report, #plot, .lesson")
+  tab.set_printing(true)
+  expect tab.texts(css("h1, h2, h3, .verdict"))
+    == ["Anscombe’s y by Anscombe’s x", "A Original", "B Dolphin", "Poor fit"]
+  expect not tab.is_visible(left_out)
+
+  tab.set_printing(false)
+  tab.click("Hide the plots")
+  tab.click("Reveal A")
+  tab.set_printing(true)
+  expect tab.texts(css("h1, h2, h3, .verdict"))
+    == ["Anscombe’s y by Anscombe’s x", "A Original", "B"]
+  expect not tab.is_visible(left_out) and not gives_away(tab, ["Dolphin", "Star"])
+}
