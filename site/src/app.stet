@@ -3,6 +3,7 @@ import widgets/shortcuts
 import widgets/toasts
 import widgets/tooltips
 import ./album
+import ./binder
 import ./controls { CoaxingStep, DrawingStep }
 import ./data_step { DataStep }
 import ./gallery { Gallery }
@@ -15,8 +16,9 @@ import ./sheet_dialog { SheetDialog }
 import ./sketchpad
 import ./studio
 
-// Forgetting data deletes its pictures, and can't be undone.
+// Forgetting data deletes its pictures and its class sheet, and can't be undone.
 claim before library.forget(_) { dialog.confirm returned true }
+claim before binder.forget(_) { dialog.confirm returned true }
 
 // A picture can only be reached through its data, so that has to be saved too.
 claim before album.save(_) { library.keep called }
