@@ -148,3 +148,12 @@ test "data that shares a gallery has its own sheet, which is forgotten along wit
 
   expect other.count(role(:dialog)) == 0
 }
+
+test "clicking at random on a sheet doesn't break it" {
+  set_time_limit(3m)
+  tab = page_with([])
+  store_copies(tab, samples[3], 13)
+  tab.click("Class sheet")
+  tab.set_frame_rate(10)
+  tab.run_random_steps(40)
+}
