@@ -21,6 +21,8 @@ It's written in Stet, whose pages are experimental, and it has only been tried i
 
 Any three dots lie on an ellipse around their center, and sliding all three along it changes none of the five figures. `herd.stet` proposes such slides, toward spots that `tailor.stet` has spread along the doodle. `cloud.stet` alone can make one, and it first works out the figures again. Dots are whole numbers on a fine grid, so that arithmetic is exact. `fit.stet` judges the result, and `picture.stet` ties that to what was saved. None of those files knows about the page, whose state is mostly in `studio.stet`. They're all in site/src.
 
+A class sheet saves only which entry has which letter and whether it's hidden, which is `lineup.stet`. From that and the gallery, `panel.stet` works out the panels and the file, and keeps a hidden panel's dots from the views. The sheet's state is in `sheet.stet`.
+
 ## The rules
 
 **Proved**
@@ -35,7 +37,10 @@ Any three dots lie on an ellipse around their center, and sliding all three alon
 - A saved picture is accepted for a gallery just when it has as many dots as the data, in the same units and with the same figures. A morph that isn't interrupted ends on its target's dots exactly. That it does end is only tested.
 - A picture's fit is measured from its own dots and doodle. It counts every dot, and never has more on the lines than there are. Which dots are on the lines, and how much is covered, are only tested.
 - A fit is judged good just when 90% of the dots were found on the lines and 90% of the doodle was found covered, and poor just when either is under 70%. Worse measurements never get a kinder verdict, and every fit that isn't good has an explanation. The words and colors that show a verdict are only tested.
-- The step that forgets a set of data and its pictures is only taken after a yes in a dialog, and a picture is only saved after the step that keeps a set of data. That each is given the right set, and that nothing else removes one, are only tested. These proofs rely on Stet's experimental model of a page.
+- A class sheet has at most twelve entries, and none twice. It begins, and ticking, unticking, Shuffle, hiding and revealing change it, as is given below, and Shuffle never leaves the order as it was. That it's random, that each control takes the right step, and that the result is saved, are only tested.
+- Each entry on a sheet that's still in the gallery has one panel, in its own place, with its own dots, title and verdict. The panel has the data's number of dots and five figures, which are right for those dots, and its quartiles are QUARTILE.INC's of those dots, rounded as a mean is. Writing its letter and numbers, drawing its dots and putting them in the file are only tested.
+- A panel comes with no dots, title, verdict or quartiles to show just when it's hidden. That nothing else on the page gives them away is only tested.
+- The steps that forget a set of data, its pictures and its sheet are only taken after a yes in a dialog, and a picture is only saved after the step that keeps a set of data. That each is given the right set, and that nothing else removes one, are only tested. These proofs rely on Stet's experimental model of a page.
 
 The proofs say nothing of a call that panics or never ends, and `stet prove` lists the assumption that `Fit.of` and `Picture.cloud` return. They stop at the values, and don't cover what the page draws from them.
 
@@ -43,6 +48,7 @@ The proofs say nothing of a call that panics or never ends, and `stet prove` lis
 
 - That a morph's target has the figures of the data that's on the plot.
 - That saved dots, which may have been damaged, have at most twelve digits, and are on a decimal grid. A picture or a set of data that breaks this is left out, and the others are kept.
+- That a saved sheet has at most twelve entries, and none twice. One that's damaged starts over.
 - That a doodle lies on the plot and has some length, whenever it's changed or read back from an earlier visit.
 
 **Only tested**
@@ -55,7 +61,10 @@ The proofs say nothing of a call that panics or never ends, and `stet prove` lis
 - That the dots on the plot are of the chosen data, and that a report is about those very dots and has the gallery's title for them. This is checked after each event of every page test.
 - That the grid leaves the dots room, and that the reason given for a poor fit is the true one.
 - Each verdict's headline, flag and explanation. Its color is read from the style sheet, and not from the screen.
-- Drawing, the gallery, saving, and the layout on a phone.
+- That using a class sheet changes no data, picture or dots, that its axes reach every dot, and that it follows deletions, reloads and other tabs. One test compares the page with a plain list of panels, and another works out every number under a panel from the file.
+- Drawing, the gallery, saving, what's left out on paper, and the layout on a phone.
+
+A printout's colors and page breaks have no test. They were checked by eye in Chromium's PDFs, on A4 both ways up and on Letter.
 
 ## What the brief left open
 
@@ -99,6 +108,7 @@ The proofs say nothing of a call that panics or never ends, and `stet prove` lis
 
 - If the panels were lettered afresh between a deletion and its Undo, the picture comes back unticked.
 - Hide the plots and Reveal all also apply to a deleted picture that Undo may return. Shuffle works while panels are hidden, and each stays hidden or revealed under its new letter.
+- While a panel is hidden, so is the toast that offers to undo a deletion, since it names the picture.
 - Two sets of data that share a gallery each have their own sheet.
 - A sheet closes if its data is forgotten in another tab.
 - While the sheet is open, pasting and Ctrl+Z don't reach the page behind it.
@@ -107,8 +117,9 @@ The proofs say nothing of a call that panics or never ends, and `stet prove` lis
 
 The page uses the starter's look, data_table, undo, dialog, toasts, tooltips, shortcuts and icons. It leaves out:
 
-- sortable, since the gallery is a record in the order that it was made;
+- sortable, since the gallery is a record in the order that it was made, and only ticks and Shuffle may change a sheet's letters;
 - zoomable, since a drag on the plot draws, and the plot already widens to fit its dots;
 - panes and tabs, since the plot is square and sized by the window, with all else in view beside it;
+- combobox's MultiSelect, since a sheet's ticks are to stay in view, and a refused one needs its reason beside it;
 - menus, since a plain select lists the data;
 - uploads, since data is pasted and there's no server.
