@@ -72,6 +72,7 @@ A printout's colors and page breaks have no test. They were checked by eye in Ch
 - There can be 3 to 2,000 pairs, of numbers that round to less than a trillion, and both columns have to vary enough for their spreads to show. A column is rounded to twelve digits of its largest number, and to at most twelve decimals.
 - A dot can't have more than twelve digits either, so a column gives up as many as two more decimals where the dots could need the room. It keeps those that the dots need to move, and any that were given within three places of the figures' last digit, so sums such as 9876543210.12 can't go beyond ten billion. If the doodle does, or a spread is under 250 of a dot's last digit, a fit that isn't good is put down to that, and the report says to paste shorter numbers.
 - The report says that there aren't enough dots only if they'd leave too much bare when spaced evenly along the doodle.
+- A pasted column name can have 40 bytes, which is 40 plain letters, or fewer with accents or in other scripts. A longer one is cut there, and "…" is added. Names that were saved earlier stay as they are.
 - A row that lacks a number is refused. Among lines that are separated by tabs or semicolons, 1,500 is such a row, so a pair that's typed there needs a space after its comma.
 - In pasted numbers, 1,200 is twelve hundred, unless the columns are separated by semicolons or another number has a comma that can't mark thousands. If such a paste has both points and commas in its numbers, 1,200 and 1.200 are refused as unclear.
 - Stretching includes a diagonal stretch to suit the correlation, which can be switched off. Neither stretch goes beyond five to one, so a correlation very near 1 or -1 gives a poor fit.
@@ -93,6 +94,9 @@ A printout's colors and page breaks have no test. They were checked by eye in Ch
 - Every panel has the data's number of dots and five figures, and every number under it is that of the very dots that it draws, and that the file gives for its letter.
 - A hidden panel gives nothing away, on screen, on paper or to a screen reader: not its dots, title, verdict or quartiles, nor whether it's the original.
 - Using the sheet never changes the data, a picture or the dots on the plot. Dots that are moving when it opens carry on, and are saved as usual.
+- The original's numbers in the file have exactly the data's values.
+- Within a column, every row of the file has the same number of decimals, whatever its letter.
+- A picture's number in the file is less than one of its last digit away from the saved number.
 
 **What it does**
 
@@ -102,10 +106,15 @@ A printout's colors and page breaks have no test. They were checked by eye in Ch
 - A hidden panel has only its letter, empty axes, number of dots and five figures. While any is hidden, the ticks and the rest of the page are out of sight.
 - Print gives the sheet as it stands, dark on white under the data's title, with no buttons and no panel cut by the end of a page.
 - The file is a CSV that's named after the data's title. It has a row for each dot of each panel, hidden or not, in order of letter, and no pictures' titles.
+- The file writes each column with its own decimals wherever it can. Those are the fewest that write all of the data's numbers in it exactly, and a picture's numbers are rounded up or down to get there. Trailing zeros are kept, a whole number has no point, and there's no minus zero.
+- If a column gets more than its own decimals, the sheet says how many, beside the button and not on paper.
+- An entry's numbers don't change with Shuffle, hiding, revealing or a reload. Numbers and its download still give a picture as it was saved.
 - Each set of data remembers its panels, their letters and which are hidden, in every tab, until it's forgotten. A new picture is listed unticked. A deleted one leaves the sheet, and Undo returns it with its letter.
 
-**What the ticket left open**
+**What the tickets left open**
 
+- A column can have its own decimals if every picture on the sheet can be rounded to them and keep both its five figures and its verdict. Otherwise it gets as few more as it takes, and one column keeps its own if more in the other are enough. So ticking, unticking or deleting a picture may change the others' numbers.
+- A panel draws the file's rounded dots, and its quartiles are theirs, so they may differ a little from the saved picture's.
 - If the panels were lettered afresh between a deletion and its Undo, the picture comes back unticked.
 - Hide the plots and Reveal all also apply to a deleted picture that Undo may return. Shuffle works while panels are hidden, and each stays hidden or revealed under its new letter.
 - While a panel is hidden, so is the toast that offers to undo a deletion, since it names the picture.
