@@ -30,6 +30,7 @@ pub fn Problem.message(self) -> Text {
 }
 
 const max_quoted_bytes = 40
+const max_name_bytes = 40
 
 // A line is split at the first of these that it has.
 const separators: [csv.Separator; 3] = ['\t', ';', ',']
@@ -109,9 +110,13 @@ fn take_heading(edit rows: List<Row>) -> (Text, Text)? {
   like_next = if rows.get(1)?.separator is some(byte) { split_cells(first.text, byte) } else { [] }
   [x, y] = (if like_next.size == 2 { like_next } else { first.cells }) else return none
   if [x, y].any(cell => cell.is_empty() or parse_number(cell, false) is not none) { return none }
-  names: (Text, Text) = (x.first_bytes(max_quoted_bytes), y.first_bytes(max_quoted_bytes))
+  names = (shortened(x), shortened(y))
   _ = rows.remove(0)
   names
+}
+
+fn shortened(name: Str) -> Text {
+  if name.size <= max_name_bytes { name } else { "{name.first_bytes(max_name_bytes)}…" }
 }
 
 // Whether a cell has a comma that can't be marking thousands, as in 3,5 or 0,125.

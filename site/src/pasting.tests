@@ -40,6 +40,20 @@ test "a name keeps its own semicolon or brackets" {
   expect read_pairs("(cm),(kg)\n1,2\n3,4\n7,9").title() == "(kg) by (cm)"
 }
 
+test "a name of more than 40 bytes is cut between letters, and ends with a sign of that" {
+  (pasted, kept) = each(
+    ("a".repeat(40), "a".repeat(40)),
+    ("a".repeat(41), "a".repeat(40) + "…"),
+    ("é".repeat(20), "é".repeat(20)),
+    ("a" + "é".repeat(20), "a" + "é".repeat(19) + "…"),
+  )
+  expect read_pairs("{pasted},Age\n1,2\n3,4\n7,9").title() == "Age by {kept}"
+  expect read_pairs("Age,{pasted}\n1,2\n3,4\n7,9").title() == "{kept} by Age"
+
+  // Pasting a download cuts its names no further.
+  expect read_pairs("{kept},Age\n1,2\n3,4\n7,9").x_name == kept
+}
+
 test "commas mark thousands unless one of them can't" {
   expect pairs("\"1,200\",1\n\"15,000\",2\n3,5")[0] == "1200.000 1.00000"
   expect pairs("Pay; gross\tAge\n1,200\t1\n15,000\t2\n3\t5")[0] == "1200.000 1.00000"
