@@ -1,0 +1,52 @@
+// How many decimals a class sheet's file gives each column.
+import ./cloud { Cloud }
+import ./dots { Coordinate, Dot, Scale, Scales, decimal_text }
+
+pub data Decimals { x: Int, y: Int }
+
+// How many grid lines the last of so many decimals is worth.
+pub fn last_digit(scale: Scale, decimals: Int) -> Int {
+  require decimals <= scale.decimals()
+  claim result == 10.power(scale.decimals() - decimals), result >= 1
+
+  10.pow(scale.decimals() - decimals)
+}
+
+spec fn is_exact(number: Coordinate, scale: Scale, decimals: Int) -> Bool {
+  0 <= decimals <= scale.decimals() and number % 10.power(scale.decimals() - decimals) == 0
+}
+
+// Whether these decimals write every dot exactly.
+pub spec fn are_exact(dots: [Dot], scales: Scales, decimals: Decimals) -> Bool {
+  every dot in dots {
+    is_exact(dot.x, scales.x, decimals.x) and is_exact(dot.y, scales.y, decimals.y)
+  }
+}
+
+// The fewest decimals that write each column exactly.
+pub fn own_decimals(cloud: Cloud) -> Decimals {
+  claim are_exact(cloud.dots, cloud.scales, result)
+  claim not are_exact(cloud.dots, cloud.scales, Decimals { x: result.x - 1, y: result.y })
+  claim not are_exact(cloud.dots, cloud.scales, Decimals { x: result.x, y: result.y - 1 })
+
+  Decimals {
+    x: fewest_for(cloud.dots.map(dot => dot.x), cloud.scales.x),
+    y: fewest_for(cloud.dots.map(dot => dot.y), cloud.scales.y),
+  }
+}
+
+fn fewest_for(column: [Coordinate], scale: Scale) -> Int {
+  var decimals = scale.decimals()
+  while decimals > 0 {
+    digit = last_digit(scale, decimals - 1)
+    if column.any(number => number % digit != 0) { break }
+    decimals -= 1
+  }
+
+  decimals
+}
+
+// Writes a number that has no more than so many decimals with just that many.
+pub fn text_with(decimals: Int, scale: Scale, number: Coordinate) -> Text {
+  decimal_text(number / last_digit(scale, decimals), decimals)
+}

@@ -1,0 +1,31 @@
+import ./helpers { cloud_of, sample_cloud }
+
+// The own decimals of a column, whose numbers are separated by spaces.
+fn own_of(column: Str) -> Int {
+  words = column.words().list()
+  across = own_decimals(cloud_of(List.filled_by(3, i => "{words[i]} {i}").join("\n")))
+  up = own_decimals(cloud_of(List.filled_by(3, i => "{i} {words[i]}").join("\n")))
+  expect across == Decimals { x: up.y, y: 0 } and up.x == 0
+  across.x
+}
+
+test own_of {
+  "1.5 2.25 3"                  => 2
+  "1.0 2.0 30.0"                => 0
+  "100 2000 30000"              => 0
+  "0 -0.125 4"                  => 3
+  "0.381100 1.524400 3.429900"  => 4
+  "1 2 3.123456789"             => 9
+  "1e-12 2e-12 3e-12"           => 12
+  "999999999999 0 -99999999999" => 0
+}
+
+expect own_decimals(sample_cloud(0)) == Decimals { x: 2, y: 1 }
+
+test "a number keeps its trailing zeros, and has no needless point or minus" {
+  scale = Scale { places: 2, step: 1_000 }
+  expect [0, 1, 4, 5].map(decimals => text_with(decimals, scale, -300_000))
+    == ["-3", "-3.0", "-3.0000", "-3.00000"]
+  expect [0, 2].map(decimals => text_with(decimals, scale, 0)) == ["0", "0.00"]
+  expect text_with(2, scale, -1_000) == "-0.01"
+}
