@@ -1,0 +1,103 @@
+import ./decimals { own_decimals }
+import ./dots { Scales }
+import ./helpers { cloud_of, coaxed_picture, sample_cloud, whole_pairs }
+import ./stencils { Stencil }
+
+const whole = Decimals { x: 0, y: 0 }
+
+fn coaxed(original: Cloud, stencil: Stencil) -> Cloud {
+  coaxed_picture(original, stencil).cloud(original) else panic("coaxing keeps the figures")
+}
+
+fn is_rounding(after: Cloud, before: Cloud, digit_x: Int, digit_y: Int) -> Bool {
+  after.figures == before.figures
+    and List.filled_by(before.dots.size, i => (after.dots[i], before.dots[i])).all(((to, from)) => {
+      to.x % digit_x == 0
+        and to.y % digit_y == 0
+        and (to.x - from.x).abs() < digit_x
+        and (to.y - from.y).abs() < digit_y
+    })
+}
+
+test "each number goes to its nearer side if that keeps the figures" {
+  cloud = cloud_of("1.00001,-5.00002\n1.99998,1.00001\n4,-2.99999")
+  expect rounded(cloud, whole, 0)?.dots == cloud_of("1,-5\n2,1\n4,-3").dots
+}
+
+test "a number goes to its farther side if the figures need that" {
+  cloud = cloud_of("3.4,1\n-2.7,2\n1.3,4\n7.3,3\n-2.3,7")
+  expect rounded(cloud, whole, 0)?.dots == cloud_of("4,1\n-3,2\n1,4\n7,3\n-2,7").dots
+}
+
+test "there's no rounding if whole numbers can't have the mean" {
+  expect rounded(cloud_of("0.5,1\n2.5,2\n4.5,4"), whole, each(0, 1)) is none
+}
+
+test "no number is rounded off the edge of the grid" {
+  (sign, last) = each(("", 999_999_999_900), ("-", -999_999_999_900))
+  cloud = cloud_of("{sign}9999999999.99,1\n{sign}0.01,2\n{sign}5,4")
+  expect rounded(cloud, whole, 0)?.dots.first()?.x == last
+}
+
+test "pictures of the samples can have their data's decimals" {
+  set_time_limit(2m)
+  original = sample_cloud(each(0..3))
+  cloud = coaxed(original, each(Stencil.dolphin, :star))
+  for attempt in 0..3 {
+    found = rounded(cloud, own_decimals(original), attempt) else panic("there are plenty of ways")
+    expect is_rounding(found, cloud, 1_000, 10_000)
+    expect rounded(cloud, own_decimals(original), attempt) == found
+  }
+}
+
+// Every way to round a column to whole numbers that keeps its mean and spread.
+fn ways_for(column: [Coordinate], cloud: Cloud, is_x: Bool) -> List<List<Coordinate>> {
+  scale = if is_x { cloud.scales.x } else { cloud.scales.y }
+  wanted = if is_x {
+    (cloud.figures.mean_x, cloud.figures.spread_x)
+  } else {
+    (cloud.figures.mean_y, cloud.figures.spread_y)
+  }
+
+  one = 10.pow(scale.decimals())
+  var ways = List<List<Coordinate>>()
+  for bits in 0..(1 << column.size) {
+    way: List<Coordinate> = List.filled_by(column.size, i => {
+      one * (if (bits >> i) & 1 == 1 { column[i].ceil_div(one) } else { column[i].floor_div(one) })
+    })
+
+    twice =
+      Cloud.of(way.map(it => Dot { x: it, y: it }), Scales { x: scale, y: scale }) else continue
+    if (twice.figures.mean_x, twice.figures.spread_x) == wanted { ways.push(way) }
+  }
+
+  ways
+}
+
+fn has_a_way(cloud: Cloud) -> Bool {
+  ys = ways_for(cloud.dots.map(dot => dot.y), cloud, false)
+  ways_for(cloud.dots.map(dot => dot.x), cloud, true).any(x => ys.any(y => {
+    cloud.rearranged(List.filled_by(x.size, i => Dot { x: x[i], y: y[i] })) is not none
+  }))
+}
+
+test "for a few dots, the search finds a way just when trying them all does" {
+  set_time_limit(2m)
+  var answers = Set<Bool>()
+  for seed in 0..24 {
+    (count, spread) = ([6, 9, 11][seed % 3], [1.5, 3.0, 6.0, 15.0][seed % 4])
+    cloud = coaxed(cloud_of(whole_pairs(count, spread, 4.0, seed: seed)), :star)
+    found = rounded(cloud, whole, 0)
+    expect (found is not none) == has_a_way(cloud)
+    _ = answers.add(found is none)
+  }
+
+  expect answers.size == 2
+}
+
+test "the most dots can be rounded, even where that blurs them enough to widen the spreads" {
+  set_time_limit(2m)
+  cloud = coaxed(cloud_of(whole_pairs(2_000, 1.5, 2.0)), :star)
+  found = rounded(cloud, whole, 0) else panic("there are plenty of ways")
+  expect is_rounding(found, cloud, 100_000, 100_000)
+}
