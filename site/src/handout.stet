@@ -1,0 +1,110 @@
+// The dots that a class sheet hands out, with as few decimals as its pictures allow. The search in
+// rounding.stet only proposes, and what's kept of a picture is decided here.
+import ./cloud { Cloud, are_alike, holds_still }
+import ./decimals { Decimals, are_exact, last_digit, own_decimals }
+import ./dots { Dot }
+import ./fit { Fit, Verdict }
+import ./picture { Exhibit, Picture }
+import ./plane { points_of }
+import ./rounding { rounded }
+
+// A saved picture, and its dots as the sheet has them.
+pub data Rendering { picture: Picture, cloud: Cloud, verdict: Verdict }
+
+pub type Handout {
+  pub readonly original: Cloud,
+  pub readonly decimals: Decimals,
+  pub readonly renderings: List<Rendering>,
+}
+  claim are_exact(@original.dots, @original.scales, @decimals)
+  claim every rendering in @renderings { is_fair(rendering, @original, @decimals) }
+
+// Whether a picture has been rounded to these decimals, and has kept its figures and its verdict.
+pub spec fn is_fair(rendering: Rendering, original: Cloud, decimals: Decimals) -> Bool {
+  (picture, cloud) = (rendering.picture, rendering.cloud)
+  holds_still(original, cloud)
+    and is_rounding(cloud, picture.dots, decimals)
+    and rendering.verdict == Fit.of(points_of(cloud), picture.doodle).verdict()
+    and picture.cloud(original) is some(saved)
+    and rendering.verdict == Fit.of(points_of(saved), picture.doodle).verdict()
+}
+
+// Whether each number has these decimals, and is less than the last of them from the saved one.
+spec fn is_rounding(cloud: Cloud, saved: [Dot], decimals: Decimals) -> Bool {
+  cloud.dots.size == saved.size
+    and are_exact(cloud.dots, cloud.scales, decimals)
+    and every i, dot in cloud.dots {
+      (dot.x - saved[i].x).abs() < 10.power(cloud.scales.x.decimals() - decimals.x)
+        and (dot.y - saved[i].y).abs() < 10.power(cloud.scales.y.decimals() - decimals.y)
+    }
+}
+
+// `pictures` are from the gallery of `original`. Their order makes no difference to their dots.
+pub fn Handout.of(original: Cloud, pictures: [Picture]) -> Handout {
+  claim result.original == original
+  claim result.renderings.map(rendering => rendering.picture) == pictures
+
+  exhibits = pictures.map(picture => {
+    picture.exhibit(original) else panic("it's in the gallery of this data")
+  })
+
+  // A picture that couldn't be rounded is the likeliest to fail again, so it's tried first.
+  var stubborn: Size? = none
+  for decimals in by_preference(original) {
+    if stubborn is some(index) and render(exhibits[index], decimals) is none { continue }
+    var renderings = List<Rendering>()
+    for index, exhibit in exhibits {
+      rendering = render(exhibit, decimals) else {
+        stubborn = index
+        break
+      }
+
+      renderings.push(rendering)
+    }
+
+    if renderings.size == exhibits.size { return Handout { original, decimals, renderings } }
+  }
+
+  panic("with all of the grid's decimals, a picture needs no rounding")
+}
+
+// From the data's own decimals to all of the grid's. One column keeps its own if it can, and apart
+// from that, the fewer the better.
+fn by_preference(original: Cloud) -> List<Decimals> {
+  own = own_decimals(original)
+  var all = List<Decimals>()
+  for x in own.x..=original.scales.x.decimals() {
+    for y in own.y..=original.scales.y.decimals() { all.push(Decimals { x, y }) }
+  }
+
+  all.sorted_by(it => (it.x > own.x and it.y > own.y, it.x + it.y))
+}
+
+// A fit that's on the edge of a verdict may keep it by one rounding and not by another. That's
+// mostly so when there are few dots, which is also when another attempt is quick.
+fn attempts_for(dot_count: Size) -> Int { min(1 + 2_000 / dot_count, 12) }
+
+fn render(exhibit: Exhibit, decimals: Decimals) -> Rendering? {
+  (picture, verdict) = (exhibit.picture, exhibit.fit.verdict())
+  for attempt in 0..attempts_for(picture.dots.size) {
+    cloud = try rounded(exhibit.cloud, decimals, attempt)
+    if is_near(cloud, exhibit.cloud, decimals)
+        and Fit.of(points_of(cloud), picture.doodle).verdict() == verdict {
+      return Rendering { picture, cloud, verdict }
+    }
+  }
+
+  none
+}
+
+fn is_near(cloud: Cloud, saved: Cloud, decimals: Decimals) -> Bool {
+  if not are_alike(cloud, saved) { return false }
+  digit_x = last_digit(cloud.scales.x, decimals.x)
+  digit_y = last_digit(cloud.scales.y, decimals.y)
+  for i, dot in cloud.dots {
+    if dot.x % digit_x != 0 or (dot.x - saved.dots[i].x).abs() >= digit_x { return false }
+    if dot.y % digit_y != 0 or (dot.y - saved.dots[i].y).abs() >= digit_y { return false }
+  }
+
+  true
+}

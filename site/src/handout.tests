@@ -1,0 +1,82 @@
+import ./doodle { Doodle }
+import ./helpers { cloud_of, coaxed_picture, sample_cloud, test_pairs, whole_pairs }
+import ./stencils { Stencil }
+
+fn decimals_of(original: Cloud, pictures: [Picture]) -> (Int, Int) {
+  decimals = Handout.of(original, pictures).decimals
+  (decimals.x, decimals.y)
+}
+
+fn verdict_of(cloud: Cloud, picture: Picture) -> Verdict {
+  Fit.of(points_of(cloud), picture.doodle).verdict()
+}
+
+fn every_stencil(original: Cloud) -> List<Picture> {
+  Stencil.all.map(stencil => coaxed_picture(original, stencil))
+}
+
+test "every stencil can be handed out with the own decimals of any large sample" {
+  set_time_limit(2m)
+  original = sample_cloud(each(0..3))
+  expect decimals_of(original, every_stencil(original)) == (2, 1)
+}
+
+test "whole numbers stay whole, though their figures have two decimals" {
+  set_time_limit(2m)
+  original = cloud_of(whole_pairs(each(20, 60, 150), 8.0, 15.0))
+  expect decimals_of(original, every_stencil(original)) == (0, 0)
+}
+
+test "a rough or a poor fit costs no decimals, and keeps its verdict" {
+  original = cloud_of(test_pairs(count: each(30, 50)))
+  picture = coaxed_picture(original, :dolphin)
+  handout = Handout.of(original, [picture])
+  expect handout.decimals == Decimals { x: 4, y: 4 }
+  expect handout.renderings[0].verdict == if original.dots.size == 30 { :poor } else { :rough }
+}
+
+test "a column gets another decimal if its own would spoil a picture, and the other doesn't" {
+  (spread_x, spread_y, expected) =
+    each((1.5, 15.0, (1, 0)), (15.0, 1.5, (0, 1)), (1.5, 1.5, (1, 1)))
+  original = cloud_of(whole_pairs(150, spread_x, spread_y))
+  star = coaxed_picture(original, :star)
+  expect decimals_of(original, [star]) == expected
+
+  // The same dots have no verdict to lose without their doodle.
+  expect decimals_of(original, [Picture { ..star, doodle: Doodle {} }]) == (0, 0)
+}
+
+test "a column gets another decimal if its own can't keep one picture's figures" {
+  original = sample_cloud(3)
+  (dolphin, heart) = (coaxed_picture(original, :dolphin), coaxed_picture(original, :heart))
+  expect decimals_of(original, []) == (0, 2) and decimals_of(original, [dolphin]) == (0, 2)
+  expect decimals_of(original, [dolphin, heart]) == (1, 2)
+}
+
+test "the order of the pictures makes no difference to their dots" {
+  original = sample_cloud(3)
+  pictures = every_stencil(original)
+  expect Handout.of(original, pictures.reversed()).renderings.reversed()
+    == Handout.of(original, pictures).renderings
+}
+
+test "one column keeps its own decimals, even if the other then needs many more" {
+  order = by_preference(cloud_of("1,0.125\n2,2\n4,7")).map(it => "{it.x},{it.y}")
+  expect order[..10].join(" ") == "0,3 0,4 1,3 0,5 2,3 3,3 4,3 5,3 1,4 1,5"
+  expect order.size == 18 and order.last() == "5,5"
+}
+
+test "any data can be handed out, with its pictures' figures and verdicts" (
+  drawn: List<(i16, i16)>,
+  stencil: Stencil,
+) {
+  set_time_limit(3m)
+  (power_x, power_y) = each((0, 0), (-2, 3), (7, -9))
+  pairs = drawn + [(0, 0), (1, 9), (9, 3)]
+  original = cloud_of(pairs.map(((x, y)) => "{x}e{power_x} {y}e{power_y}").join("\n"))
+  picture = coaxed_picture(original, stencil)
+  saved = picture.cloud(original) else panic("coaxing keeps the figures")
+  cloud = Handout.of(original, [picture]).renderings[0].cloud
+  expect cloud.figures == original.figures
+  expect verdict_of(cloud, picture) == verdict_of(saved, picture)
+}
