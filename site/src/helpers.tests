@@ -16,15 +16,13 @@ pub fn cloud_of(text: Str) -> Cloud {
   dataset.cloud() else panic("what was read has figures")
 }
 
-// The whole numbers from which the ticket's test pairs are made.
-pub fn test_seeds(count: Int = 150) -> List<(Int, Int)> {
-  List.filled_by(count, i => (37 * (i + 1) * (i + 1) % 1009, 389 * (i + 1) % 997))
+// The ticket's test pairs are made from two whole numbers for each row.
+pub fn pairs_made_by(count: Int, row: fn(Int, Int) -> Text) -> Text {
+  List.filled_by(count, i => row(37 * (i + 1) * (i + 1) % 1009, 389 * (i + 1) % 997)).join("\n")
 }
 
 pub fn test_pairs(count: Int = 150) -> Text {
-  test_seeds(count)
-    .map(((a, b)) => "{decimal_text(a * 103, 4)},{decimal_text(b * 507, 4)}")
-    .join("\n")
+  pairs_made_by(count, (a, b) => "{decimal_text(a * 103, 4)},{decimal_text(b * 507, 4)}")
 }
 
 // An oval of whole numbers, with roughly these spreads.

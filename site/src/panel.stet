@@ -2,8 +2,10 @@
 // the page can't draw what it mustn't show.
 import csv
 import ./cloud { Cloud, holds_still }
+import ./decimals { Decimals, are_exact, text_with }
 import ./figures { Figures, are_figures_of }
 import ./fit { Fit, Verdict }
+import ./handout { Handout }
 import ./lineup { Entry, Lineup, Place }
 import ./picture { Picture }
 import ./plane { points_of, reach_for, usual_reach }
@@ -19,7 +21,10 @@ pub type Panel {
   pub readonly figures: Figures,
   pub readonly contents: Contents?,
   cloud: Cloud,
+  decimals: Decimals,
 }
+  // The file leaves off nothing but zeros.
+  claim are_exact(@cloud.dots, @cloud.scales, @decimals)
   // Every number is that of the panel's own dots.
   claim @dot_count == @cloud.dots.size and are_figures_of(@figures, @cloud.dots, @cloud.scales)
   claim if @contents is some(contents) {
@@ -30,23 +35,33 @@ pub type Panel {
 
 pub fn Panel.letter(self) -> Text { "{Char('A' + u8(@index))}" }
 
-// The panels in order of letter. `pictures` is the gallery of `original`.
-pub fn panels_of(lineup: Lineup, original: Cloud, pictures: [Picture]) -> List<Panel> {
+// The pictures that have a panel. They stay in the gallery's order, so Shuffle changes nothing
+// here.
+pub fn pictures_on(lineup: Lineup, gallery: [Picture]) -> List<Picture> {
+  claim every picture in result { gallery.has(picture) and lineup.has(:picture(picture.id)) }
+  claim every place in lineup.places {
+    is_in_gallery(place.entry, result) == is_in_gallery(place.entry, gallery)
+  }
+
+  gallery.filter(picture => lineup.has(:picture(picture.id)))
+}
+
+// The panels in order of letter. `handout` has the pictures that are on the sheet.
+pub fn panels_of(lineup: Lineup, handout: Handout) -> List<Panel> {
   claim every panel in result {
-    panel.index < lineup.places.size
-      and is_faithful(panel, lineup.places[panel.index], original, pictures)
+    panel.index < lineup.places.size and is_faithful(panel, lineup.places[panel.index], handout)
   }
 
   claim every i in 1..result.size { result[i - 1].index < result[i].index }
 
   // Only a picture that has left the gallery has no panel.
   claim every index, place in lineup.places {
-    if is_in_gallery(place.entry, pictures) { result.any(panel => panel.index == index) }
+    if is_handed_out(place.entry, handout) { result.any(panel => panel.index == index) }
   }
 
   var panels = List<Panel>()
   for index, place in lineup.places {
-    if panel_at(index, place, original, pictures) is some(panel) { panels.push(panel) }
+    if panel_at(index, place, handout) is some(panel) { panels.push(panel) }
   }
 
   panels
@@ -56,15 +71,21 @@ spec fn is_in_gallery(entry: Entry, pictures: [Picture]) -> Bool {
   if entry is :picture(id) { pictures.any(picture => picture.id == id) } else { true }
 }
 
-// Whether a panel has the data's figures and its own entry's dots, and shows them unless it's
-// hidden.
-spec fn is_faithful(panel: Panel, place: Place, original: Cloud, pictures: [Picture]) -> Bool {
+spec fn is_handed_out(entry: Entry, handout: Handout) -> Bool {
+  is_in_gallery(entry, handout.renderings.map(rendering => rendering.picture))
+}
+
+// Whether a panel has the data's figures, the sheet's decimals and its own entry's dots, and shows
+// them unless it's hidden.
+spec fn is_faithful(panel: Panel, place: Place, handout: Handout) -> Bool {
+  original = handout.original
   is_of_entry = match place.entry {
     :original => panel.cloud == original
       and (if panel.contents is some(shown) { shown.title == "Original" and shown.verdict is none })
-    :picture(id) => any picture in pictures {
+    :picture(id) => any rendering in handout.renderings {
+      picture = rendering.picture
       picture.id == id
-        and panel.cloud.dots == picture.dots
+        and panel.cloud == rendering.cloud
         and (if panel.contents is some(shown) {
           shown.title == picture.title
             and shown.verdict == Fit.of(points_of(panel.cloud), picture.doodle).verdict()
@@ -76,22 +97,31 @@ spec fn is_faithful(panel: Panel, place: Place, original: Cloud, pictures: [Pict
     and holds_still(original, panel.cloud)
     and panel.dot_count == original.dots.size
     and panel.figures == original.figures
+    and panel.decimals == handout.decimals
     and (panel.contents is none) == place.is_hidden
 }
 
-fn panel_at(index: Size, place: Place, original: Cloud, pictures: [Picture]) -> Panel? {
-  claim (result is not none) == is_in_gallery(place.entry, pictures)
-  claim if result is some(panel) {
-    panel.index == index and is_faithful(panel, place, original, pictures)
-  }
+fn panel_at(index: Size, place: Place, handout: Handout) -> Panel? {
+  claim (result is not none) == is_handed_out(place.entry, handout)
+  claim if result is some(panel) { panel.index == index and is_faithful(panel, place, handout) }
 
-  :picture(id) = place.entry else return Panel(index, place.is_hidden, "Original", none, original)
-  picture = try pictures.first_where(picture => picture.id == id)
-  exhibit = picture.exhibit(original) else panic("it's in the gallery of this data")
-  Panel(index, place.is_hidden, picture.title, exhibit.fit.verdict(), exhibit.cloud)
+  (is_hidden, decimals) = (place.is_hidden, handout.decimals)
+  :picture(id) =
+    place.entry else return Panel(index, is_hidden, "Original", none, handout.original, decimals)
+  rendering = try handout.renderings.first_where(rendering => rendering.picture.id == id)
+  Panel(index, is_hidden, rendering.picture.title, rendering.verdict, rendering.cloud, decimals)
 }
 
-fn Panel.new(index: Size, is_hidden: Bool, title: Str, verdict: Verdict?, cloud: Cloud) -> Panel {
+fn Panel.new(
+  index: Size,
+  is_hidden: Bool,
+  title: Str,
+  verdict: Verdict?,
+  cloud: Cloud,
+  decimals: Decimals,
+) -> Panel {
+  proved require are_exact(cloud.dots, cloud.scales, decimals)
+
   contents: Contents? = if is_hidden {
     none
   } else {
@@ -104,7 +134,7 @@ fn Panel.new(index: Size, is_hidden: Bool, title: Str, verdict: Verdict?, cloud:
     }
   }
 
-  Panel { index, dot_count: cloud.dots.size, figures: cloud.figures, contents, cloud }
+  Panel { index, dot_count: cloud.dots.size, figures: cloud.figures, contents, cloud, decimals }
 }
 
 // How far the axes that the panels share extend. Hidden dots count too, so revealing moves nothing.
@@ -118,9 +148,13 @@ pub fn csv_of(panels: [Panel], x_name: Str, y_name: Str) -> Text {
   var heading = csv.Writer.for_people(','), body = csv.Writer.for_programs(',')
   heading.write_row(["set", x_name, y_name])
   for panel in panels {
-    (letter, scales) = (panel.letter(), panel.cloud.scales)
+    (letter, scales, decimals) = (panel.letter(), panel.cloud.scales, panel.decimals)
     for dot in panel.cloud.dots {
-      body.write_row([letter, scales.x.coordinate_text(dot.x), scales.y.coordinate_text(dot.y)])
+      body.write_row([
+        letter,
+        text_with(decimals.x, scales.x, dot.x),
+        text_with(decimals.y, scales.y, dot.y),
+      ])
     }
   }
 

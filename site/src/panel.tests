@@ -18,13 +18,17 @@ fn picture_of(id: Str, pairs: Str) -> Picture {
   }
 }
 
+fn panels_for(lineup: Lineup, original: Cloud, gallery: [Picture]) -> List<Panel> {
+  panels_of(lineup, Handout.of(original, pictures_on(lineup, gallery)))
+}
+
 fn summary(panel: Panel) -> Text {
   contents = panel.contents else return "{panel.letter()} is hidden"
   "{panel.letter()} {contents.title}, {contents.verdict?.title else "no verdict"}, {contents.x.median}"
 }
 
 test "each panel has its own title, verdict and quartiles, and a deleted picture leaves a gap" {
-  panels = panels_of(Lineup.first(["1", "2"]), cloud_of(original_pairs), [
+  panels = panels_for(Lineup.first(["1", "2"]), cloud_of(original_pairs), [
     picture_of("2", mirrored_pairs),
     picture_of("3", original_pairs),
   ])
@@ -36,7 +40,7 @@ test "a hidden panel keeps just its letter, its number of dots and its figures" 
   var lineup = Lineup.first(["1"])
   lineup.set_all_hidden(true)
   lineup.reveal_at(1)
-  panels = panels_of(lineup, original, [picture_of("1", mirrored_pairs)])
+  panels = panels_for(lineup, original, [picture_of("1", mirrored_pairs)])
   expect panels.map(summary) == ["A is hidden", "B Picture 1, Poor fit, 150"]
   expect panels.all(panel => panel.dot_count == 4 and panel.figures == original.figures)
 }
@@ -47,24 +51,24 @@ test "the axes reach an outlier in any panel, hidden or not" {
   even = "0,4\n1,4\n2,-2\n3,-2\n4,1\n5,-2\n6,-2\n7,4\n8,4"
   var lineup = Lineup.first(["1"])
   lineup.set_all_hidden(each(false, true))
-  expect shared_reach(panels_of(lineup, cloud_of(even), [])) == 2.5
-  expect shared_reach(panels_of(lineup, cloud_of(even), [picture_of("1", spiked)])) > 8.0 / 3.0
+  expect shared_reach(panels_for(lineup, cloud_of(even), [])) == 2.5
+  expect shared_reach(panels_for(lineup, cloud_of(even), [picture_of("1", spiked)])) > 8.0 / 3.0
 }
 
 test "the file has hidden dots too, and a name in it can't run as a formula" {
   var lineup = Lineup.first(["1", "2"])
   lineup.set_all_hidden(true)
-  panels = panels_of(lineup, cloud_of(original_pairs), [picture_of("2", mirrored_pairs)])
+  panels = panels_for(lineup, cloud_of(original_pairs), [picture_of("2", mirrored_pairs)])
   rows = csv.rows(csv_of(panels, "=1+1", "Pay, gross"), ',')
   expect rows.map(row => row.join("|")) == [
     "set|'=1+1|Pay, gross",
-    "A|0.00000|0.00000",
-    "A|0.00000|3.00000",
-    "A|3.00000|0.00000",
-    "A|1.00000|1.00000",
-    "C|2.00000|2.00000",
-    "C|2.00000|-1.00000",
-    "C|-1.00000|2.00000",
-    "C|1.00000|1.00000",
+    "A|0|0",
+    "A|0|3",
+    "A|3|0",
+    "A|1|1",
+    "C|2|2",
+    "C|2|-1",
+    "C|-1|2",
+    "C|1|1",
   ]
 }

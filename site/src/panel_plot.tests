@@ -1,6 +1,8 @@
 import test_tabs { css }
 import ./page_helpers { download, make_picture, open_page, plot_pairs }
-import ./sheet_helpers { drawn_spots, draws, in_panel, pairs_in, toggle }
+import ./sheet_helpers {
+  download_sheet, drawn_spots, draws, expect_rounding, in_panel, pairs_in, rows_for, toggle,
+}
 
 with test_tabs
 
@@ -10,8 +12,11 @@ test "the panels have the same axes, and each draws its own dots on them, outlie
   tab = open_page()
   plot_pairs(tab, "Day,Rain\n{rows.join("\n")}")
   make_picture(tab, "Heart")
-  heart = pairs_in(download(tab).lines()[1..].map(row => "{row}"))
+  numbers = download(tab)
   tab.click("Class sheet")
+  heart_rows = rows_for(download_sheet(tab), "B")
+  expect_rounding(heart_rows, numbers, [0, 0])
+  heart = pairs_in(heart_rows)
   for letter in ["A", "B"] {
     expect tab.texts(css(in_panel(letter, ":is(.x-title, .y-title)"))) == ["↑ Rain", "Day →"]
     expect tab.texts(css(in_panel(letter, ".y-number"))) == ["-500", "0", "500"]

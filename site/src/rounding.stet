@@ -41,7 +41,23 @@ pub fn rounded(cloud: Cloud, decimals: Decimals, attempt: Int) -> Cloud? {
     search.dots.push(Dot { x, y })
   }
 
-  cloud.rearranged(search.dots) else search.wander(cloud, Gauge(cloud, digit_x, digit_y))
+  accepted(cloud, search.dots) else search.wander(cloud, Gauge(cloud, digit_x, digit_y))
+}
+
+// A spreadsheet's floats may take a mean of exactly 7.055 either way, so no rounding may put one on
+// a half. If it's there already, that may be the only mean that so few decimals can have.
+fn accepted(cloud: Cloud, dots: [Dot]) -> Cloud? {
+  kept = try cloud.rearranged(dots)
+  (before, after) = (means_on_a_half(cloud), means_on_a_half(kept))
+  if (after.0 and not before.0) or (after.1 and not before.1) { none } else { kept }
+}
+
+fn means_on_a_half(cloud: Cloud) -> (Bool, Bool) {
+  (x, y) = (cloud.dots.size * cloud.scales.x.step, cloud.dots.size * cloud.scales.y.step)
+  (
+    2 * cloud.dots.sum(dot => Int(dot.x)).floor_mod(x) == x,
+    2 * cloud.dots.sum(dot => Int(dot.y)).floor_mod(y) == y,
+  )
 }
 
 // Rounds a number of the next dot, and notes its other side if it has one on the grid.
@@ -83,8 +99,8 @@ fn Search.wander(edit self, cloud: Cloud, gauge: Gauge) -> Cloud? {
     (sums, miss) = (next, next_miss)
     if miss > 0.0 { continue }
 
-    // Floats can't tell which way an exact half goes, so the cloud has the last word.
-    if cloud.rearranged(@dots) is some(kept) { return kept }
+    // The gauge is only a guide, and the exact check costs about a step for each dot.
+    if accepted(cloud, @dots) is some(kept) { return kept }
     steps += @dots.size
   }
 

@@ -33,6 +33,17 @@ test "there's no rounding if whole numbers can't have the mean" {
   expect rounded(cloud_of("0.5,1\n2.5,2\n4.5,4"), whole, each(0, 1)) is none
 }
 
+test "a mean is only left on a half if it was there before" {
+  // To the nearest, each column has a mean of 4.005, which shows as 4.01.
+  (column, is_left) = each(("1.002 2.998 5.002 7.018", true), ("1.004 3.004 5.004 7.018", false))
+  (words, others, is_x) = (column.words().list(), [1, 5, 2, 9], each(true, false))
+  rows =
+    List.filled_by(4, i => if is_x { "{words[i]},{others[i]}" } else { "{others[i]},{words[i]}" })
+  found = rounded(cloud_of(rows.join("\n")), Decimals { x: 2, y: 2 }, 0) else panic("there's a way")
+  sum = found.dots.sum(dot => if is_x { dot.x } else { dot.y })
+  expect if is_left { sum == 1_602_000 } else { sum > 1_602_000 }
+}
+
 test "no number is rounded off the edge of the grid" {
   (sign, last) = each(("", 999_999_999_900), ("-", -999_999_999_900))
   cloud = cloud_of("{sign}9999999999.99,1\n{sign}0.01,2\n{sign}5,4")

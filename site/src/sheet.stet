@@ -2,9 +2,11 @@
 import browser
 import random
 import ./binder
+import ./handout { Handout }
 import ./lineup { Entry, Lineup }
-import ./panel { Panel, csv_of, panels_of, shared_reach }
+import ./panel { Panel, csv_of, panels_of, pictures_on, shared_reach }
 import ./panel_plot { Axes }
+import ./picture { Picture }
 import ./plane { Plane }
 import ./studio
 
@@ -16,8 +18,17 @@ pub live lineup: Lineup? = if @is_open { binder.lineup_at(@key) } else { none }
 live gallery: List<Entry> =
   [Entry.original] + studio.pictures.map(picture => Entry.picture(picture.id))
 
+// Rounding is slow, so it's kept apart from the letters and from what's hidden.
+live pictures: List<Picture> = if @lineup is some(lineup) {
+  pictures_on(lineup, studio.pictures)
+} else {
+  []
+}
+
+live handout = Handout.of(studio.original, @pictures)
+
 pub live panels: List<Panel> = if @lineup is some(lineup) {
-  panels_of(lineup, studio.original, studio.pictures)
+  panels_of(lineup, @handout)
 } else {
   []
 }

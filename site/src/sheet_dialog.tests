@@ -3,13 +3,14 @@ import vectors { vec2 }
 import ./page_helpers { download, make_picture, open_page, plot_pairs, spreadsheet_figures }
 import ./pasting { read_pairs }
 import ./sheet_helpers {
-  delete, download_sheet, draws, figures_under, headings, is_ticked, pairs_in, quartiles_under,
-  rows_for, page_with, store_copies, toggle, undo_button,
+  delete, download_sheet, draws, expect_rounding, figures_under, headings, is_ticked, pairs_in,
+  quartiles_under, rows_for, page_with, store_copies, toggle, undo_button,
 }
 
 with test_tabs
 
-// QUARTILE.INC of positive numbers with five decimals, to two, with none of the page's own code.
+// QUARTILE.INC of positive numbers with up to five decimals, to two, with none of the page's own
+// code.
 fn spreadsheet_quartiles(column: [F64]) -> Text {
   ascending = column.map(number => (number * 1e5).round()).sorted()
   [0.0, 0.25, 0.5, 0.75, 1.0]
@@ -52,10 +53,10 @@ test "each letter's rows in the file give its panel's plot and every number unde
     == ["4.48, 6.12, 6.99, 7.93, 9.47", "34.70, 53.68, 64.60, 74.05, 91.90"]
   file = download_sheet(tab)
   expect tab.downloads().last()?.name == "Exam score by Hours of sleep.csv"
-  expect file.lines()[..2] == ["set,Hours of sleep,Exam score", "A,5.98000,49.00000"]
+  expect file.lines()[..2] == ["set,Hours of sleep,Exam score", "A,5.98,49.0"]
   for i, letter in ["A", "B", "C", "D"] {
     expect figures_under(tab, letter) == ["7.06", "63.98", "1.21", "13.62", "0.114", "300"]
-    expect rows_for(file, letter).join("\n") == numbers[i].lines()[1..].join("\n")
+    expect_rounding(rows_for(file, letter), numbers[i], [2, 1])
   }
 
   expect_file_to_match(tab, ["A", "B", "C", "D"])

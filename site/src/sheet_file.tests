@@ -1,10 +1,133 @@
 // The file that a tutor hands out, as it's downloaded from the page.
-import test_tabs { css }
-import ./helpers { test_pairs }
-import ./page_helpers { make_picture, open_page, plot_pairs }
-import ./sheet_helpers { download_sheet, in_panel }
+import test_tabs { BrowserTab, css }
+import vectors { vec2 }
+import ./dots { decimal_text }
+import ./helpers { pairs_made_by, test_pairs, whole_pairs }
+import ./page_helpers {
+  download, let_dots_settle, make_picture, open_page, plot_pairs, spreadsheet_figures, tile,
+}
+import ./sheet_helpers {
+  download_sheet, draws, expect_rounding, figures_under, headings, in_panel, pairs_in, rows_for,
+}
 
 with test_tabs
+
+// Opens the sheet for these pairs and one picture, and returns the Numbers of each.
+fn open_sheet(tab: BrowserTab, pairs: Str, stencil: Str) -> (Text, Text) {
+  plot_pairs(tab, pairs)
+  original = download(tab)
+  make_picture(tab, stencil)
+  picture = download(tab)
+  tab.click("Class sheet")
+  (original, picture)
+}
+
+fn numbers_of(tab: BrowserTab, title: Str) -> Text {
+  tab.click(tile(title))
+  let_dots_settle(tab)
+  download(tab)
+}
+
+// Each entry's rows by its title, while no panel is hidden.
+fn rows_by_title(headings: [Text], file: Str) -> Map<Text, List<Text>> {
+  Map.of(headings, heading => ("{heading[2..]}", rows_for(file, heading[..1])))
+}
+
+test "every set has the data's decimals, and keeps its rows through a shuffle and a reload" {
+  set_time_limit(3m)
+  tab = open_page()
+  plot_pairs(tab, test_pairs())
+  var numbers: List<Text> = [download(tab)]
+  for stencil in ["Star", "Dolphin"] {
+    make_picture(tab, stencil)
+    numbers.push(download(tab))
+  }
+
+  tab.click("Class sheet")
+  file = download_sheet(tab)
+  expect file.lines().size == 451
+  expect file.lines()[..4] == ["set,x,y", "A,0.3811,19.7223", "A,1.5244,39.4446", "A,3.4299,8.6190"]
+  expect rows_for(file, "A").join("\n") == test_pairs()
+  for i, letter in ["A", "B", "C"] { expect_rounding(rows_for(file, letter), numbers[i], [4, 4]) }
+
+  expect not tab.has_text(css(".class-sheet"), "decimal")
+  before = rows_by_title(headings(tab), file)
+
+  tab.click("Close")
+  expect numbers_of(tab, "Original").lines()[1] == "0.38110,19.72230"
+  expect numbers_of(tab, "Star") == numbers[1]
+
+  tab.click("Class sheet")
+  tab.click("Shuffle")
+  shuffled = headings(tab)
+  tab.click("Hide the plots")
+  tab.reload()
+  tab.click("Class sheet")
+  expect headings(tab) == ["A", "B", "C"]
+  expect rows_by_title(shuffled, download_sheet(tab)) == before
+}
+
+test "each column has its own decimals, however the numbers were pasted" {
+  set_time_limit(3m)
+  (pairs, first_row, decimals) = each(
+    (
+      pairs_made_by(150, (a, b) => "{decimal_text(a * 103, 4)},{b * 507}"),
+      "A,0.3811,197223",
+      [4, 0],
+    ),
+    (
+      pairs_made_by(150, (a, b) => "{decimal_text(a * 103, 4)}00, {b * 507}.00"),
+      "A,0.3811,197223",
+      [4, 0],
+    ),
+    (
+      pairs_made_by(
+        150,
+        (a, b) => "{decimal_text((a - 37) * 103, 4)},{decimal_text((b - 500) * 507, 4)}",
+      ),
+      "A,0.0000,-5.6277",
+      [4, 4],
+    ),
+  )
+  tab = open_page()
+  (original, star) = open_sheet(tab, pairs, "Star")
+  file = download_sheet(tab)
+  expect file.lines()[1] == first_row
+  expect_rounding(rows_for(file, "A"), original, decimals)
+  expect_rounding(rows_for(file, "B"), star, decimals)
+}
+
+test "data that has all of the grid's decimals is written as Numbers gives it" {
+  set_time_limit(2m)
+  tab = open_page()
+  pairs =
+    pairs_made_by(150, (a, b) => "{decimal_text(a * 10_301, 6)},{decimal_text(b * 50_701, 6)}")
+  (_, star) = open_sheet(tab, pairs, "Star")
+  file = download_sheet(tab)
+  expect file.lines()[1] == "A,0.381137,19.722689"
+  expect rows_for(file, "B").join("\n") == star.lines()[1..].join("\n")
+}
+
+test "a rough fit is still called that, and has the data's decimals" {
+  set_time_limit(2m)
+  tab = open_page()
+  (original, dolphin) = open_sheet(tab, test_pairs(count: 50), "Dolphin")
+  expect tab.texts(css(in_panel("B", ".verdict"))) == ["Rough fit"]
+  file = download_sheet(tab)
+  expect file.lines().size == 101
+  expect_rounding(rows_for(file, "A"), original, [4, 4])
+  expect_rounding(rows_for(file, "B"), dolphin, [4, 4])
+}
+
+test "a picture in whole numbers still has its panel's figures, and is what the panel draws" {
+  set_time_limit(2m)
+  tab = open_page()
+  (_, star) = open_sheet(tab, whole_pairs(100, 9.0, 12.0), "Star")
+  rows = rows_for(download_sheet(tab), "B")
+  expect_rounding(rows, star, [0, 0])
+  expect figures_under(tab, "B") == spreadsheet_figures("x,y\n{rows.join("\n")}") + ["100"]
+  expect draws(tab, "B", pairs_in(rows), vec2(0.01, 0.01)) and tab.count(css(".verdict")) == 0
+}
 
 test "a name that's been cut ends with a sign on the plot, on the sheet and in the file" {
   set_time_limit(2m)

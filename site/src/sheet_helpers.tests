@@ -106,7 +106,28 @@ pub fn download_sheet(tab: BrowserTab) -> Text {
   tab.downloads().last()?.text() else panic("there was a download")
 }
 
-// A letter's rows without the letter, which are as Numbers gives them.
+// A letter's rows without the letter.
 pub fn rows_for(file: Str, letter: Str) -> List<Text> {
   file.lines().filter(row => row.starts_with("{letter},")).map(row => "{row[2..]}")
+}
+
+fn decimals_in(cell: Str) -> Int { cell.cut('.').1?.size else 0 }
+
+// A number as a count of its last digit.
+fn digits_in(cell: Str) -> Int { cell.replace(".", "").to_int() else panic("that's a number") }
+
+// Each number has just its column's decimals, and is less than the last of them from the one in
+// `numbers`, which is a download from Numbers.
+pub fn expect_rounding(rows: [Text], numbers: Str, decimals: [Int; 2]) {
+  saved_rows = numbers.lines()[1..].map(row => "{row}")
+  expect rows.size == saved_rows.size
+  for i, row in rows {
+    for column, cell in row.split(',').list() {
+      saved = saved_rows[i].split(',').list()[column]
+      expect decimals_in(cell) == decimals[column] and not cell.ends_with(".")
+      expect cell.starts_with("-") == (digits_in(cell) < 0)
+      digit = 10.pow(decimals_in(saved) - decimals[column])
+      expect (digits_in(cell) * digit - digits_in(saved)).abs() < digit
+    }
+  }
 }

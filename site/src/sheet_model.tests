@@ -3,7 +3,7 @@ import random
 import test_tabs { BrowserTab, becomes_true, css, wait }
 import ./page_helpers { download }
 import ./samples { samples }
-import ./sheet_helpers { download_sheet, headings, page_with, store_copies, toggle }
+import ./sheet_helpers { download_sheet, headings, page_with, pairs_in, store_copies, toggle }
 
 with test_tabs
 
@@ -44,7 +44,8 @@ fn shuffled(tab: BrowserTab, slips: [Slip], numbers: Str) -> List<Slip> {
 
   // A page can only begin ten downloads in this time, and the rest are put off.
   wait(1.2s)
-  order = file.lines()[1..].chunks(11).map(rows => numbers.lines()[1..].find(rows[0][2..]))
+  dots = pairs_in(numbers.lines()[1..].map(row => "{row}"))
+  order = pairs_in(file.lines()[1..].map(row => "{row}")).chunks(11).map(it => dots.find(it[0]))
   expect order != slips.map(slip => some(slip.number)) and order.size == slips.size
   order.map(number => slips.first_where(slip => slip.number == number) else panic("it was there"))
 }
