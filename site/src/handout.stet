@@ -68,6 +68,17 @@ pub fn Handout.of(original: Cloud, pictures: [Picture]) -> Handout {
   panic("with all of the grid's decimals, a picture needs no rounding")
 }
 
+// A sentence for each column that has more than its own decimals.
+pub fn Handout.notes(self, x_name: Str, y_name: Str) -> List<Text> {
+  own = own_decimals(@original)
+  [note(x_name, @decimals.x, own.x), note(y_name, @decimals.y, own.y)].filter_map(it => it)
+}
+
+fn note(name: Str, decimals: Int, own: Int) -> Text? {
+  if decimals == own { return none }
+  "In the file, {name} needs {decimals.with_noun("decimal", "decimals")}, where the data has {if own == 0 { "none" } else { "{own}" }}."
+}
+
 // From the data's own decimals to all of the grid's. One column keeps its own if it can, and apart
 // from that, the fewer the better.
 fn by_preference(original: Cloud) -> List<Decimals> {

@@ -33,6 +33,8 @@ pub live panels: List<Panel> = if @lineup is some(lineup) {
   []
 }
 
+pub live decimal_notes = @handout.notes(studio.dataset.x_name, studio.dataset.y_name)
+
 pub live axes = Axes {
   x_name: studio.dataset.x_name,
   y_name: studio.dataset.y_name,

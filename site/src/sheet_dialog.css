@@ -2,7 +2,8 @@
 
 header { display: flex; flex-wrap: wrap; gap: 0.6rem 1.5rem; align-items: center; justify-content: space-between; margin-bottom: 0.8rem; }
 h2 { margin: 0; font-size: clamp(1.3rem, 2.2vw, 2.4rem); outline: none; }
-.tools { display: flex; flex-wrap: wrap; gap: 0.4rem; }
+.tools { display: flex; flex-wrap: wrap; gap: 0.4rem; align-items: center; }
+.decimal-note { max-width: 22rem; margin: 0 0.3rem; font-size: 0.85rem; line-height: 1.25; }
 
 .ticks { display: flex; flex-flow: row wrap; gap: 0.4rem 1.2rem; margin: 0 0 0.8rem; }
 .ticks legend { float: left; width: auto; margin: 0; }

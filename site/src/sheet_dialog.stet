@@ -32,6 +32,9 @@ pub view SheetDialog() {
           <button on.click={sheet.download()}>
             <Icon name={icons.download}/>"Download the sheet"
           </button>
+          if not sheet.decimal_notes.is_empty() {
+            <p class="decimal-note muted" role="status">{sheet.decimal_notes.join(" ")}</p>
+          }
         }
         <button on.click={sheet.close()}><Icon name={icons.x}/>"Close"</button>
       </div>

@@ -3,11 +3,13 @@ import test_tabs { BrowserTab, css }
 import vectors { vec2 }
 import ./dots { decimal_text }
 import ./helpers { pairs_made_by, test_pairs, whole_pairs }
+import ./pasting { read_pairs }
 import ./page_helpers {
   download, let_dots_settle, make_picture, open_page, plot_pairs, spreadsheet_figures, tile,
 }
 import ./sheet_helpers {
-  download_sheet, draws, expect_rounding, figures_under, headings, in_panel, pairs_in, rows_for,
+  download_sheet, draws, expect_rounding, figures_under, headings, in_panel, pairs_in, toggle,
+  store_copies, rows_for,
 }
 
 with test_tabs
@@ -127,6 +129,32 @@ test "a picture in whole numbers still has its panel's figures, and is what the 
   expect_rounding(rows, star, [0, 0])
   expect figures_under(tab, "B") == spreadsheet_figures("x,y\n{rows.join("\n")}") + ["100"]
   expect draws(tab, "B", pairs_in(rows), vec2(0.01, 0.01)) and tab.count(css(".verdict")) == 0
+}
+
+test "a column that needs more decimals has them in every row, and only the screen says so" {
+  set_time_limit(2m)
+  pairs = "Rating,Age\n{whole_pairs(100, 1.5, 12.0)}"
+  note = "In the file, Rating needs 1 decimal, where the data has none."
+  tab = open_page()
+  (original, star) = open_sheet(tab, pairs, "Star")
+  file = download_sheet(tab)
+  expect_rounding(rows_for(file, "A"), original, [1, 0])
+  expect_rounding(rows_for(file, "B"), star, [1, 0])
+  expect tab.texts(css(".tools p")) == [note] and tab.count(css(".verdict")) == 0
+
+  tab.click("Hide the plots")
+  expect tab.is_visible(note) and download_sheet(tab) == file
+  tab.set_printing(true)
+  expect not tab.is_visible(note)
+  tab.set_printing(false)
+  tab.click("Reveal all")
+
+  // Only the pictures that are on the sheet count.
+  store_copies(tab, read_pairs(pairs), 1)
+  toggle(tab, "Copy 1")
+  toggle(tab, "Star")
+  expect_rounding(rows_for(download_sheet(tab), "A"), original, [0, 0])
+  expect not tab.has_text(css(".class-sheet"), "decimal")
 }
 
 test "a name that's been cut ends with a sign on the plot, on the sheet and in the file" {
