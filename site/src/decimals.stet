@@ -6,7 +6,7 @@ pub data Decimals { x: Int, y: Int }
 
 // How many grid lines the last of so many decimals is worth.
 pub fn last_digit(scale: Scale, decimals: Int) -> Int {
-  require decimals <= scale.decimals()
+  require 0 <= decimals <= scale.decimals()
   claim result == 10.power(scale.decimals() - decimals), result >= 1
 
   10.pow(scale.decimals() - decimals)
@@ -21,6 +21,29 @@ pub spec fn are_exact(dots: [Dot], scales: Scales, decimals: Decimals) -> Bool {
   every dot in dots {
     is_exact(dot.x, scales.x, decimals.x) and is_exact(dot.y, scales.y, decimals.y)
   }
+}
+
+// More decimals only add zeros.
+pub proof fn more_are_exact(dots: [Dot], scales: Scales, fewer: Decimals, more: Decimals) {
+  require are_exact(dots, scales, fewer)
+  require fewer.x <= more.x <= scales.x.decimals(), fewer.y <= more.y <= scales.y.decimals()
+  claim are_exact(dots, scales, more)
+
+  prove every dot in dots {
+    is_exact(dot.x, scales.x, more.x) and is_exact(dot.y, scales.y, more.y)
+  } by {
+    stays_exact(dot.x, scales.x, fewer.x, more.x)
+    stays_exact(dot.y, scales.y, fewer.y, more.y)
+  }
+}
+
+proof fn stays_exact(number: Coordinate, scale: Scale, fewer: Int, more: Int) {
+  require is_exact(number, scale, fewer), fewer <= more <= scale.decimals()
+  claim is_exact(number, scale, more)
+
+  power_of_sum(10, more - fewer, scale.decimals() - more)
+  (coarse, fine) = (10.power(scale.decimals() - fewer), 10.power(scale.decimals() - more))
+  prove number == number / coarse * 10.power(more - fewer) * fine
 }
 
 // The fewest decimals that write each column exactly.

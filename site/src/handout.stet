@@ -1,7 +1,7 @@
 // The dots that a class sheet hands out, with as few decimals as its pictures allow. The search in
 // rounding.stet only proposes, and what's kept of a picture is decided here.
 import ./cloud { Cloud, are_alike, holds_still }
-import ./decimals { Decimals, are_exact, last_digit, own_decimals }
+import ./decimals { Decimals, are_exact, last_digit, more_are_exact, own_decimals }
 import ./dots { Dot }
 import ./fit { Fit, Verdict }
 import ./picture { Exhibit, Picture }
@@ -42,7 +42,8 @@ spec fn is_rounding(cloud: Cloud, saved: [Dot], decimals: Decimals) -> Bool {
 // `pictures` are from the gallery of `original`. Their order makes no difference to their dots.
 pub fn Handout.of(original: Cloud, pictures: [Picture]) -> Handout {
   claim result.original == original
-  claim result.renderings.map(rendering => rendering.picture) == pictures
+  claim result.renderings.size == pictures.size
+  claim every i, picture in pictures { identical(result.renderings[i].picture, picture) }
 
   exhibits = pictures.map(picture => {
     picture.exhibit(original) else panic("it's in the gallery of this data")
@@ -82,10 +83,15 @@ fn note(name: Str, decimals: Int, own: Int) -> Text? {
 // From the data's own decimals to all of the grid's. One column keeps its own if it can, and apart
 // from that, the fewer the better.
 fn by_preference(original: Cloud) -> List<Decimals> {
+  claim every decimals in result { are_exact(original.dots, original.scales, decimals) }
+
   own = own_decimals(original)
   var all = List<Decimals>()
   for x in own.x..=original.scales.x.decimals() {
-    for y in own.y..=original.scales.y.decimals() { all.push(Decimals { x, y }) }
+    for y in own.y..=original.scales.y.decimals() {
+      proof more_are_exact(original.dots, original.scales, own, Decimals { x, y })
+      all.push(Decimals { x, y })
+    }
   }
 
   all.sorted_by(it => (it.x > own.x and it.y > own.y, it.x + it.y))
@@ -96,6 +102,14 @@ fn by_preference(original: Cloud) -> List<Decimals> {
 fn attempts_for(dot_count: Size) -> Int { min(1 + 2_000 / dot_count, 12) }
 
 fn render(exhibit: Exhibit, decimals: Decimals) -> Rendering? {
+  claim if result is some(rendering) {
+    identical(rendering.picture, exhibit.picture)
+      and rendering.verdict == exhibit.fit.verdict()
+      and rendering.verdict == Fit.of(points_of(rendering.cloud), exhibit.picture.doodle).verdict()
+      and holds_still(exhibit.cloud, rendering.cloud)
+      and is_rounding(rendering.cloud, exhibit.picture.dots, decimals)
+  }
+
   (picture, verdict) = (exhibit.picture, exhibit.fit.verdict())
   for attempt in 0..attempts_for(picture.dots.size) {
     cloud = try rounded(exhibit.cloud, decimals, attempt)
@@ -109,6 +123,10 @@ fn render(exhibit: Exhibit, decimals: Decimals) -> Rendering? {
 }
 
 fn is_near(cloud: Cloud, saved: Cloud, decimals: Decimals) -> Bool {
+  claim if result {
+    holds_still(saved, cloud) and is_rounding(cloud, saved.dots, decimals)
+  }
+
   if not are_alike(cloud, saved) { return false }
   digit_x = last_digit(cloud.scales.x, decimals.x)
   digit_y = last_digit(cloud.scales.y, decimals.y)

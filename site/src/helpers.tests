@@ -28,11 +28,13 @@ pub fn test_pairs(count: Int = 150) -> Text {
 // An oval of whole numbers, with roughly these spreads.
 pub fn whole_pairs(count: Int, spread_x: F64, spread_y: F64, seed: Int = 0) -> Text {
   var rng = random.new(seed)
-  List.filled_by(count, _ => {
-    across = rng.normal()
-    up = 0.5 * across + 0.87 * rng.normal()
-    "{(50.0 + spread_x * across).round()},{(spread_y * up).round()}"
-  }).join("\n")
+  List
+    .filled_by(count, _ => {
+      across = rng.normal()
+      up = 0.5 * across + 0.87 * rng.normal()
+      "{(50.0 + spread_x * across).round()},{(spread_y * up).round()}"
+    })
+    .join("\n")
 }
 
 pub fn coaxed_picture(original: Cloud, stencil: Stencil) -> Picture {

@@ -38,7 +38,10 @@ pub fn Panel.letter(self) -> Text { "{Char('A' + u8(@index))}" }
 // The pictures that have a panel. They stay in the gallery's order, so Shuffle changes nothing
 // here.
 pub fn pictures_on(lineup: Lineup, gallery: [Picture]) -> List<Picture> {
-  claim every picture in result { gallery.has(picture) and lineup.has(:picture(picture.id)) }
+  claim every picture in result {
+    gallery.any(saved => identical(saved, picture)) and lineup.has(:picture(picture.id))
+  }
+
   claim every place in lineup.places {
     is_in_gallery(place.entry, result) == is_in_gallery(place.entry, gallery)
   }
