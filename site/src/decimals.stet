@@ -33,6 +33,8 @@ pub proof fn more_are_exact(dots: [Dot], scales: Scales, fewer: Decimals, more: 
     is_exact(dot.x, scales.x, more.x) and is_exact(dot.y, scales.y, more.y)
   } by {
     stays_exact(dot.x, scales.x, fewer.x, more.x)
+
+    // The other column goes the same way.
     stays_exact(dot.y, scales.y, fewer.y, more.y)
   }
 }
@@ -42,8 +44,6 @@ proof fn stays_exact(number: Coordinate, scale: Scale, fewer: Int, more: Int) {
   claim is_exact(number, scale, more)
 
   power_of_sum(10, more - fewer, scale.decimals() - more)
-  (coarse, fine) = (10.power(scale.decimals() - fewer), 10.power(scale.decimals() - more))
-  prove number == number / coarse * 10.power(more - fewer) * fine
 }
 
 // The fewest decimals that write each column exactly.

@@ -129,6 +129,12 @@ test "a picture in whole numbers still has its panel's figures, and is what the 
   expect_rounding(rows, star, [0, 0])
   expect figures_under(tab, "B") == spreadsheet_figures("x,y\n{rows.join("\n")}") + ["100"]
   expect draws(tab, "B", pairs_in(rows), vec2(0.01, 0.01)) and tab.count(css(".verdict")) == 0
+
+  // These take a search to round, and it has to end in the same place each time.
+  tab.click("Shuffle")
+  tab.reload()
+  tab.click("Class sheet")
+  expect headings(tab) == ["A Star", "B Original"] and rows_for(download_sheet(tab), "A") == rows
 }
 
 test "a column that needs more decimals has them in every row, and only the screen says so" {
