@@ -21,7 +21,7 @@ It's written in Stet, whose pages are experimental, and it has only been tried i
 
 Any three dots lie on an ellipse around their center, and sliding all three along it changes none of the five figures. `herd.stet` proposes such slides, toward spots that `tailor.stet` has spread along the doodle. `cloud.stet` alone can make one, and it first works out the figures again. Dots are whole numbers on a fine grid, so that arithmetic is exact. `fit.stet` judges the result, and `picture.stet` ties that to what was saved. None of those files knows about the page, whose state is mostly in `studio.stet`. They're all in site/src.
 
-A class sheet saves only which entry has which letter and whether it's hidden, which is `lineup.stet`. From that and the gallery, `panel.stet` works out the panels and the file, and keeps a hidden panel's dots from the views. The sheet's state is in `sheet.stet`.
+A class sheet saves only which entry has which letter and whether it's hidden, which is `lineup.stet`. `handout.stet` chooses the file's decimals for the pictures that are on it, and checks each rounding that `rounding.stet` proposes. From those, `panel.stet` works out the panels and the file, and keeps a hidden panel's dots from the views. The sheet's state is in `sheet.stet`.
 
 ## The rules
 
@@ -38,7 +38,9 @@ A class sheet saves only which entry has which letter and whether it's hidden, w
 - A picture's fit is measured from its own dots and doodle. It counts every dot, and never has more on the lines than there are. Which dots are on the lines, and how much is covered, are only tested.
 - A fit is judged good just when 90% of the dots were found on the lines and 90% of the doodle was found covered, and poor just when either is under 70%. Worse measurements never get a kinder verdict, and every fit that isn't good has an explanation. The words and colors that show a verdict are only tested.
 - A class sheet has at most twelve entries, and none twice. It begins, and ticking, unticking, Shuffle, hiding and revealing change it, as is given below, and Shuffle never leaves the order as it was. That it's random, that each control takes the right step, and that the result is saved, are only tested.
-- Each entry on a sheet that's still in the gallery has one panel, in its own place, with its own dots, title and verdict. The panel has the data's number of dots and five figures, which are right for those dots, and its quartiles are QUARTILE.INC's of those dots, rounded as a mean is. Writing its letter and numbers, drawing its dots and putting them in the file are only tested.
+- Each entry on a sheet that's still in the gallery has one panel, in its own place, with its own title and verdict, and its own dots as they're rounded for the file. The panel has the data's number of dots and five figures, which are right for those dots, and its quartiles are QUARTILE.INC's of those dots, rounded as a mean is. Writing its letter and numbers, drawing its dots and putting them in the file are only tested.
+- All of a sheet's panels have the same decimals in a column, and those write each of their dots exactly. The original's dots are the data's. A picture's are each less than a last digit from the saved ones, and have the same five figures and the same verdict. That's checked on every rounding, and the proof is that the check is right and nothing gets around it. That a rounding is found, and with as few decimals as can be, is only tested.
+- A column's own decimals write all of the data's numbers in it exactly, and one fewer wouldn't.
 - A panel comes with no dots, title, verdict or quartiles to show just when it's hidden. That nothing else on the page gives them away is only tested.
 - The steps that forget a set of data, its pictures and its sheet are only taken after a yes in a dialog, and a picture is only saved after the step that keeps a set of data. That each is given the right set, and that nothing else removes one, are only tested. These proofs rely on Stet's experimental model of a page.
 
@@ -62,6 +64,8 @@ The proofs say nothing of a call that panics or never ends, and `stet prove` lis
 - That the grid leaves the dots room, and that the reason given for a poor fit is the true one.
 - Each verdict's headline, flag and explanation. Its color is read from the style sheet, and not from the screen.
 - That using a class sheet changes no data, picture or dots, that its axes reach every dot, and that it follows deletions, reloads and other tabs. One test compares the page with a plain list of panels, and another works out every number under a panel from the file.
+- That the file has a column's own decimals wherever it can. The search is compared with trying every rounding of up to eleven dots.
+- How the file's numbers are written, that Shuffle, hiding and a reload don't change them, the note about decimals, and the cutting of names.
 - Drawing, the gallery, saving, what's left out on paper, and the layout on a phone.
 
 A printout's colors and page breaks have no test. They were checked by eye in Chromium's PDFs, on A4 both ways up and on Letter.
@@ -114,6 +118,8 @@ A printout's colors and page breaks have no test. They were checked by eye in Ch
 **What the tickets left open**
 
 - A column can have its own decimals if every picture on the sheet can be rounded to them and keep both its five figures and its verdict. Otherwise it gets as few more as it takes, and one column keeps its own if more in the other are enough. So ticking, unticking or deleting a picture may change the others' numbers.
+- Roundings are found by a search of limited length, so it can miss one, most likely for a fit that's on the edge of its verdict. No rounding puts a mean exactly on a half of its last digit unless the picture's is there already, since a spreadsheet might show that either way.
+- Where a column has more than its own decimals, the original's numbers end in zeros, which a class may notice.
 - A panel draws the file's rounded dots, and its quartiles are theirs, so they may differ a little from the saved picture's.
 - If the panels were lettered afresh between a deletion and its Undo, the picture comes back unticked.
 - Hide the plots and Reveal all also apply to a deleted picture that Undo may return. Shuffle works while panels are hidden, and each stays hidden or revealed under its new letter.
