@@ -27,24 +27,44 @@ A class sheet saves only which entry has which letter and whether it's hidden, w
 
 **Proved**
 
-- In every frame of coaxing or of a morph, there are as many dots as the data has, and working out their figures afresh gives the data's own digits. The claims use the textbook's formulas, and not the code that checks a move.
-- A move is accepted just when both means, both spreads and the correlation would still match to the displayed digits. That's checked on every move, and the proof is that the check is right and nothing gets around it. Proposing moves is only tested.
-- An accepted move changes just its three dots, and a refused one changes nothing.
-- Each figure is the exact value, rounded to its last digit, with a half going away from zero.
-- A column's figures get the decimals that are given below, by its exact spread. Turning pasted text into that column, and putting its dots on a grid with those decimals, are only tested.
-- A set of data can be plotted just when it has 3 to 2,000 dots on a decimal grid, and both spreads show.
-- Coaxing ends with the doodle that the dots were creeping toward. That this doodle is the one that was drawn, shifted and stretched, is only tested.
-- A saved picture is accepted for a gallery just when it has as many dots as the data, in the same units and with the same figures. A morph that isn't interrupted ends on its target's dots exactly. That it does end is only tested.
-- A picture's fit is measured from its own dots and doodle. It counts every dot, and never has more on the lines than there are. Which dots are on the lines, and how much is covered, are only tested.
-- A fit is judged good just when 90% of the dots were found on the lines and 90% of the doodle was found covered, and poor just when either is under 70%. Worse measurements never get a kinder verdict, and every fit that isn't good has an explanation. The words and colors that show a verdict are only tested.
-- A class sheet has at most twelve entries, and none twice. It begins, and ticking, unticking, Shuffle, hiding and revealing change it, as is given below, and Shuffle never leaves the order as it was. That it's random, that each control takes the right step, and that the result is saved, are only tested.
-- Each entry on a sheet that's still in the gallery has one panel, in its own place, with its own title and verdict, and its own dots as they're rounded for the file. The panel has the data's number of dots and five figures, which are right for those dots, and its quartiles are QUARTILE.INC's of those dots, rounded as a mean is. Writing its letter and numbers, drawing its dots and putting them in the file are only tested.
-- All of a sheet's panels have the same decimals in a column, and those write each of their dots exactly. The original's dots are the data's. A picture's are each less than a last digit from the saved ones, and have the same five figures and the same verdict. That's checked on every rounding, and the proof is that the check is right and nothing gets around it. That a rounding is found, and with as few decimals as can be, is only tested.
-- A column's own decimals write all of the data's numbers in it exactly, and one fewer wouldn't.
-- A panel comes with no dots, title, verdict or quartiles to show just when it's hidden. That nothing else on the page gives them away is only tested.
-- The steps that forget a set of data, its pictures and its sheet are only taken after a yes in a dialog, and a picture is only saved after the step that keeps a set of data. That each is given the right set, and that nothing else removes one, are only tested. These proofs rely on Stet's experimental model of a page.
+The proofs are about the values that the page works out. They start from the numbers as they were read from a paste, which may have been rounded to twelve digits or fewer. Reading a paste, connecting the controls, saving, and all that's drawn, worded or written to a file are only tested.
 
-The proofs say nothing of a call that panics or never ends, and `stet prove` lists the assumption that `Fit.of` and `Picture.cloud` return. They stop at the values, and don't cover what the page draws from them.
+The figures:
+
+- Each figure is the exact value, rounded to its last digit, with a half going away from zero. The claims use the textbook's formulas, and not the page's own code.
+- A column's spread decides how many decimals its figures show, by the rule that's given below.
+- Data that's been read can be plotted just when it has 3 to 2,000 dots, neither spread shows as zero, and its saved units aren't damaged.
+
+Coaxing and morphing:
+
+- In every frame there are as many dots as the data has, and they have the data's five figures.
+- A move is accepted just when all five figures would still match to the displayed digits. An accepted move changes just its three dots, and a refused one changes nothing. Each move is checked, and the proof is that the check is right.
+- A morph that finishes leaves the dots exactly on the chosen picture's, with a last jump if they fell short. That it does finish is only tested.
+- When coaxing finishes, it gives back the same stretched doodle that it showed while the dots crept. That this has the shape that was drawn, and that the dots head for it, are only tested.
+- A saved picture is accepted for a gallery just when it has as many dots as the data, in the same units and with the same figures.
+
+The fit:
+
+- A picture's fit is measured from its own doodle and all of its dots. Finding which dots are on the lines, and how much of the doodle they cover, is only tested.
+- A fit is good just when both of those measures reach 90%, and poor just when either is under 70%. Worse measures never get a kinder verdict.
+- Every fit that isn't good has an explanation. That it's the true one is only tested.
+
+The class sheet:
+
+- A sheet has at most twelve entries, and none twice. Its first entries, and what ticking, unticking, hiding and revealing do to them, are as given below.
+- Shuffle keeps the same entries, and never leaves their order as it was. That it's random is only tested.
+- Each entry that's still in the gallery has one panel, in its own place and with its own title, verdict and dots. A hidden panel offers none of those three to the screen, nor its quartiles. That nothing else on the page gives them away is only tested.
+- Each panel has the data's number of dots and five figures, and they're right for its own dots. Its quartiles are QUARTILE.INC's of those dots, rounded as a mean is.
+- The original's panel has the data's numbers. A picture's panel has rounded numbers, each less than one of its last digit from the saved one, and keeps the picture's verdict. Each rounding is checked, and the proof is that the check is right. It doesn't say that the picture still looks the same, and one with a poor fit can lose its shape.
+- In each column, all panels have the same number of decimals, which is enough to write their numbers exactly.
+- A column's own decimals are worked out correctly, as the fewest that write all of the data's numbers in it. It isn't proved that the file has them wherever it can, and sometimes it doesn't (see REVIEWS.md).
+
+Keeping and forgetting, by Stet's experimental model of a page:
+
+- The page only forgets a set of data, with its pictures and its sheet, after a yes in a dialog. That it forgets the right set, and that nothing else removes one, are only tested.
+- The page always tries to keep a set of data before it saves a picture. That it's the picture's own data is only tested. If the data can't be saved, the page says so, and after a reload its pictures only come back when it's pasted again.
+
+The proofs say nothing of code that crashes or never ends. They assume that measuring a fit (`Fit.of`) and checking a saved picture (`Picture.cloud`) both finish.
 
 **Checked at run time**
 
@@ -64,7 +84,7 @@ The proofs say nothing of a call that panics or never ends, and `stet prove` lis
 - That the grid leaves the dots room, and that the reason given for a poor fit is the true one.
 - Each verdict's headline, flag and explanation. Its color is read from the style sheet, and not from the screen.
 - That using a class sheet changes no data, picture or dots, that its axes reach every dot, and that it follows deletions, reloads and other tabs. One test compares the page with a plain list of panels, and another works out every number under a panel from the file.
-- That the file has a column's own decimals wherever it can. The search is compared with trying every rounding of up to eleven dots.
+- That the file has a column's own decimals wherever it can. The search is compared with trying every rounding of up to eleven dots, but only for keeping the figures, and not the verdict.
 - How the file's numbers are written, that Shuffle, hiding and a reload don't change them, the note about decimals, and the cutting of names.
 - Drawing, the gallery, saving, what's left out on paper, and the layout on a phone.
 
