@@ -1,4 +1,5 @@
 // Pasting onto the page, without pressing Paste your own.
+import random
 import test_tabs { BrowserTab, css }
 import ./page_helpers { open_page, shown_figures }
 
@@ -32,4 +33,37 @@ test "pairs that the browser pastes onto the page are there once" {
   expect tab.value("Pairs") == text and reading(tab) == "Found 5 pairs: {title}."
   tab.click("Plot them")
   expect shown_figures(tab) == ["3.00", "4.60", "1.58", "2.19", "0.866"]
+}
+
+// What the dialog holds and says after a paste. It's then emptied and closed.
+fn outcome(tab: BrowserTab) -> (Text, Text) {
+  shown = (tab.value("Pairs"), reading(tab))
+  tab.type("Pairs", "")
+  tab.click("Cancel")
+  shown
+}
+
+// Opening a page is what takes the time, so one page gets many pastes.
+test "pasting onto the page gives just what pasting into the empty field gives" {
+  set_time_limit(3m)
+  keys: Str? = each("ctrl+v", "shift+insert", none)
+  tab = open_page()
+  var rng = random.new(1)
+  for round in 0..9 {
+    line_break = ["\n", "\r\n", "\r"][round % 3]
+    separator = ["\t", ",", " "][rng.below(3)]
+    var lines = List.filled_by(2 + rng.below(5), i => "{i}{separator}{rng.below(100)}")
+    if rng.chance(0.5) { lines.insert(0, "Sleep{separator}Score") }
+    text = lines.join(line_break) + line_break.repeat(rng.below(2))
+    tab.click("Paste your own")
+    tab.paste("Pairs", text)
+    in_field = outcome(tab)
+
+    // The page also hears a paste in the dialog, if the field doesn't have the focus.
+    if keys is not none { copy_text(tab, text) }
+    if round >= 6 { tab.click("Paste your own") }
+    target = ["Numbers", "Coax the dots", "Cancel"][round / 3]
+    if keys is some(pressed) { tab.press_in(target, pressed) } else { tab.paste(target, text) }
+    expect outcome(tab) == in_field
+  }
 }
