@@ -36,7 +36,7 @@ view Page() {
         studio.undo()
       }
     }
-    on.paste={if not (event.in_text_field or sheet.is_open) { data_step.open_with(event.text) }}
+    on.paste={if not (event.in_text_field or sheet.is_open) { data_step.take_paste(event) }}
   >
     <header class="masthead">
       <h1>"Same Statistics, " <em>"Different Dolphin"</em></h1>

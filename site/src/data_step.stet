@@ -32,7 +32,15 @@ fn read_draft(text: Str) -> Reading {
   :usable(dataset)
 }
 
-pub fn open_with(text: Str) {
+pub fn take_paste(event: TextEvent) {
+  // The dialog's field is about to take the focus, and the browser would paste there too.
+  event.prevent_default()
+
+  // The field does this to whatever is pasted into it.
+  open_with(event.text.replace("\r\n", "\n").replace("\r", "\n"))
+}
+
+fn open_with(text: Str) {
   if text.is_blank() { return }
   @draft = text
   @is_pasting = true
@@ -79,7 +87,8 @@ pub view DataStep() {
         </button>
       }
     </header>
-    <select aria-label="Data" value={@choice} on.change={studio.open(@choices[value])}>
+    // The page takes a select for a text field, and leaves it its pastes.
+    <select aria-label="Data" value={@choice} on.change={studio.open(@choices[value])} on.paste={take_paste(event)}>
       for index, dataset in @choices key index {
         <option value={index}>"{dataset.title()} ({dataset.dots.size})"</option>
       }

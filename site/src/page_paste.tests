@@ -59,10 +59,8 @@ test "pasting onto the page gives just what pasting into the empty field gives" 
     tab.paste("Pairs", text)
     in_field = outcome(tab)
 
-    // The page also hears a paste in the dialog, if the field doesn't have the focus.
     if keys is not none { copy_text(tab, text) }
-    if round >= 6 { tab.click("Paste your own") }
-    target = ["Numbers", "Coax the dots", "Cancel"][round / 3]
+    target = ["Numbers", "Lean it to suit the correlation", "Data"][round / 3]
     if keys is some(pressed) { tab.press_in(target, pressed) } else { tab.paste(target, text) }
     expect outcome(tab) == in_field
   }
