@@ -65,3 +65,36 @@ test "pasting onto the page gives just what pasting into the empty field gives" 
     expect outcome(tab) == in_field
   }
 }
+
+fn type_pairs(tab: BrowserTab, text: Str) {
+  tab.click("Paste your own")
+  tab.type("Pairs", text)
+  tab.click("Cancel")
+}
+
+fn waiting_pairs(tab: BrowserTab) -> Text {
+  tab.click("Paste your own")
+  pairs = tab.value("Pairs")
+  tab.click("Cancel")
+  pairs
+}
+
+const question = "Replace the pairs that you haven’t plotted?"
+
+test "pairs that were being typed are only replaced after a yes" {
+  set_time_limit(2m)
+  typed = "160,50\n165,58\n180,80"
+  tab = open_page()
+  copy_text(tab, "170,66")
+  type_pairs(tab, typed)
+  tab.press("ctrl+v")
+  expect tab.is_visible(question)
+  tab.click("Keep them")
+  expect waiting_pairs(tab) == typed
+  tab.reload()
+  expect waiting_pairs(tab) == typed
+
+  tab.press("ctrl+v")
+  tab.click("Replace")
+  expect tab.value("Pairs") == "170,66"
+}
