@@ -98,3 +98,44 @@ test "pairs that were being typed are only replaced after a yes" {
   tab.click("Replace")
   expect tab.value("Pairs") == "170,66"
 }
+
+// Pairs that can be plotted, others, half of some, and nothing.
+const drafts: List<Text> = [five_pairs, "1,9\n2,4\n3,1", "160,50\n16", " ", ""]
+
+test "through 200 steps at random, unplotted pairs only go if they're retyped, plotted or given up" {
+  set_time_limit(3m)
+  tab = open_page()
+  var rng = random.new(1), waiting = ""
+  for _ in 0..200 {
+    text = drafts[rng.below(drafts.size)]
+    match rng.below(8) {
+      0 | 1 => {
+        type_pairs(tab, text)
+        waiting = text
+      }
+      2 => tab.reload()
+      3 => if drafts[..2].has(waiting) {
+        tab.click("Paste your own")
+        tab.click("Plot them")
+        waiting = ""
+      }
+      else => {
+        tab.paste(css("h1"), text)
+        is_asked = not text.is_blank() and not waiting.is_blank() and text != waiting
+        expect tab.is_visible(question) == is_asked
+        match if is_asked { rng.below(4) } else { 0 } {
+          0 => if not text.is_blank() {
+            if is_asked { tab.click("Replace") }
+            tab.click("Cancel")
+            waiting = text
+          }
+          1 => tab.click("Keep them")
+          2 => tab.press("escape")
+          else => tab.reload()
+        }
+      }
+    }
+
+    expect waiting_pairs(tab) == waiting
+  }
+}
