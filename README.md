@@ -96,7 +96,7 @@ A printout's colors and page breaks have no test. They were checked by eye in Ch
 - There can be 3 to 2,000 pairs, of numbers that round to less than a trillion, and both columns have to vary enough for their spreads to show. A column is rounded to twelve digits of its largest number, and to at most twelve decimals.
 - A dot can't have more than twelve digits either, so a column gives up as many as two more decimals where the dots could need the room. It keeps those that the dots need to move, and any that were given within three places of the figures' last digit, so sums such as 9876543210.12 can't go beyond ten billion. If the doodle does, or a spread is under 250 of a dot's last digit, a fit that isn't good is put down to that, and the report says to paste shorter numbers.
 - The report says that there aren't enough dots only if they'd leave too much bare when spaced evenly along the doodle.
-- Pasting onto the page opens the dialog, with just what pasting into its empty field would give.
+- Pasting onto the page opens the dialog, with just what pasting into its empty field would give. If other unplotted pairs are waiting, it asks before replacing them, and a no leaves them as they were. The two are never joined.
 - A pasted column name can have 40 bytes, which is 40 plain letters, or fewer with accents or in other scripts. A longer one is cut there, and "…" is added. Names that were saved earlier stay as they are.
 - A row that lacks a number is refused. Among lines that are separated by tabs or semicolons, 1,500 is such a row, so a pair that's typed there needs a space after its comma.
 - In pasted numbers, 1,200 is twelve hundred, unless the columns are separated by semicolons or another number has a comma that can't mark thousands. If such a paste has both points and commas in its numbers, 1,200 and 1.200 are refused as unclear.

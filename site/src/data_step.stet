@@ -40,8 +40,21 @@ pub fn take_paste(event: TextEvent) {
   open_with(event.text.replace("\r\n", "\n").replace("\r", "\n"))
 }
 
-fn open_with(text: Str) {
+action open_with(text: Text) {
+  skip if running
+
   if text.is_blank() { return }
+  if not @draft.is_blank() and @draft != text {
+    may_replace = await dialog.confirm(
+      "Replace the pairs that you haven’t plotted?",
+      detail: "If you keep them, they’re under Paste your own.",
+      accept: "Replace",
+      decline: "Keep them",
+      is_destructive: true,
+    )
+    if not may_replace { return }
+  }
+
   @draft = text
   @is_pasting = true
 }
@@ -88,7 +101,12 @@ pub view DataStep() {
       }
     </header>
     // The page takes a select for a text field, and leaves it its pastes.
-    <select aria-label="Data" value={@choice} on.change={studio.open(@choices[value])} on.paste={take_paste(event)}>
+    <select
+      aria-label="Data"
+      value={@choice}
+      on.change={studio.open(@choices[value])}
+      on.paste={take_paste(event)}
+    >
       for index, dataset in @choices key index {
         <option value={index}>"{dataset.title()} ({dataset.dots.size})"</option>
       }
