@@ -142,6 +142,16 @@ test "a number beside an empty cell isn't cut in two at its comma" {
   expect read_pairs("1,200\t5\n1,500\t\n2,400\t7\n3,100\t9") fails Problem.not_a_pair(2)
 }
 
+test "a number beside an empty cell isn't cut in two at its space" {
+  row = each("\t1 200", "1 200\t")
+  expect read_pairs("Town\tPay\n12\t850\n15\t920\n{row}\n18\t990") fails Problem.not_a_pair(4)
+}
+
+test "rows may be indented with a tab" {
+  expect pairs(each("\t1 2\n\t2 4\n\t3 5", "\t1\t2\n\t2\t4\n\t3\t5"))
+    == ["1.00000 2.00000", "2.00000 4.00000", "3.00000 5.00000"]
+}
+
 test "a decimal comma isn't taken to mark thousands" {
   text = each("1,200;1\n2,500;2\n3,100;7\n4, 5", "0\t0\n1,2E0\t1\n2,5E0\t2\n4\t5")
   expect pairs(text).has("2.50000 2.00000")
