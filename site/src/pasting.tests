@@ -223,6 +223,20 @@ test "a row that lacks one of its numbers is refused, however the other is writt
   expect read_pairs(lines.join("\n")) fails Problem.not_a_pair(at + 1)
 }
 
+test "among rows with tabs, one with an empty cell is refused, whatever is in the other" (
+  first: i16,
+  second: u16,
+) {
+  cell = "{first}{each(" ", "  ", "\u{a0}", ",", ", ", ";", ".")}{second}"
+  (indent, padding) = (each("", "\t"), each("", " "))
+
+  // A heading shows that the columns are separated by tabs, even if no other row has both.
+  (others, at) = each(("1\t2\n3\t5\n9\t4", 0), ("1\t2\n3\t5\n9\t4", 3), ("Town\tPay", 1))
+  var lines = others.lines().map(line => "{line}")
+  lines.insert(at, each("{padding}\t{cell}", "{cell}\t{padding}"))
+  expect read_pairs(lines.map(line => indent + line).join("\n")) fails Problem.not_a_pair(at + 1)
+}
+
 test "a spreadsheet's rows, and one that's typed among them, are read as they were meant" (
   thousandths: i32,
   whole: i16,
