@@ -98,7 +98,7 @@ A printout's colors and page breaks have no test. They were checked by eye in Ch
 - The report says that there aren't enough dots only if they'd leave too much bare when spaced evenly along the doodle.
 - Pasting onto the page opens the dialog, with just what pasting into its empty field would give. If other unplotted pairs are waiting, it asks before replacing them, and a no leaves them as they were. The two are never joined.
 - A pasted column name can have 40 bytes, which is 40 plain letters, or fewer with accents or in other scripts. A longer one is cut there, and "…" is added. Names that were saved earlier stay as they are.
-- A row that lacks a number is refused. Among lines that are separated by tabs or semicolons, 1,500 is such a row, so a pair that's typed there needs a space after its comma.
+- A row that lacks a number is refused. Among lines that are separated by tabs or semicolons, 1,500 is such a row, so a pair that's typed there needs a space after its comma. If any line, even the heading, has a tab between its cells, then a line with tabs only at its ends has an empty cell, whatever else is on it. Otherwise such tabs are just indents.
 - In pasted numbers, 1,200 is twelve hundred, unless the columns are separated by semicolons or another number has a comma that can't mark thousands. If such a paste has both points and commas in its numbers, 1,200 and 1.200 are refused as unclear.
 - Stretching includes a diagonal stretch to suit the correlation, which can be switched off. Neither stretch goes beyond five to one, so a correlation very near 1 or -1 gives a poor fit.
 - A dot is on a line if it's within 0.06 of a spread, and it covers the line for 0.12 around it. A fit isn't saved, but is measured whenever its picture is shown.

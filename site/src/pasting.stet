@@ -35,11 +35,22 @@ const max_name_bytes = 40
 // A line is split at the first of these that it has.
 const separators: [csv.Separator; 3] = ['\t', ';', ',']
 
-// A row that has no separator was split at its spaces.
-type Row { line_number: Int, text: Text, separator: csv.Separator?, cells: List<Text> }
+// A row that has no separator was split at its spaces. `text` has been trimmed, and `had_tab` is
+// about the line before that.
+type Row {
+  line_number: Int,
+  text: Text,
+  had_tab: Bool,
+  separator: csv.Separator?,
+  cells: List<Text>,
+}
 
 pub fn read_pairs(text: Str) -> Dataset fails Problem {
   var rows = split_rows(text)
+
+  // Where tabs separate the columns, a line that only has them at its ends has an empty cell.
+  // Elsewhere it's just indented.
+  has_tabbed_columns = rows.any(row => row.separator == '\t')
   (x_name, y_name) = take_heading(edit rows) else ("x", "y")
 
   // Files are separated by semicolons in places where the comma is the decimal point.
@@ -51,7 +62,8 @@ pub fn read_pairs(text: Str) -> Dataset fails Problem {
   var xs = List<F64>(), ys = List<F64>()
   for row in rows {
     is_one_number = has_tabs_or_semicolons and parse_number(row.text, false) is not none
-    if is_one_number { fail Problem.not_a_pair(row.line_number) }
+    is_one_cell = has_tabbed_columns and row.had_tab and row.separator != '\t'
+    if is_one_number or is_one_cell { fail Problem.not_a_pair(row.line_number) }
     [x, y] = row.cells else fail Problem.not_a_pair(row.line_number)
     xs.push(read_number(x, row.line_number, has_decimal_commas))
     ys.push(read_number(y, row.line_number, has_decimal_commas))
@@ -78,7 +90,13 @@ fn split_rows(text: Str) -> List<Row> {
     separator = separators.first_where(byte => trimmed.has(byte))
     cells = split_cells(trimmed, separator)
     if cells.all(cell => cell.is_empty()) { continue }
-    rows.push(Row { line_number: index + 1, text: trimmed, separator, cells })
+    rows.push(Row {
+      line_number: index + 1,
+      text: trimmed,
+      had_tab: line.has('\t'),
+      separator,
+      cells,
+    })
   }
 
   rows
