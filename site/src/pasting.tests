@@ -35,6 +35,15 @@ test "a first row of words names the columns" {
   expect read_pairs("1,2\n3,4\n7,9").title() == "y by x"
 }
 
+test "a first row of sums or percentages is refused, as it would be on any other line" {
+  rest = "\n80\t30\n95\t41\n60\t22"
+  expect read_pairs("$120\t$45{rest}") fails Problem.not_a_number(1, "$120")
+  expect read_pairs("12%\t15%{rest}") fails Problem.not_a_number(1, "12%")
+  expect read_pairs("Pay ($)\t2019/20{rest}").title() == "2019/20 by Pay ($)"
+  expect read_pairs("$\t%{rest}").title() == "% by $"
+  expect read_pairs("2019\t2020{rest}").dots.size == 4
+}
+
 test "a name keeps its own semicolon or brackets" {
   expect read_pairs("Pay; gross,Age\n1,2\n3,4\n7,9").title() == "Age by Pay; gross"
   expect read_pairs("(cm),(kg)\n1,2\n3,4\n7,9").title() == "(kg) by (cm)"
