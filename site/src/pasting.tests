@@ -246,6 +246,59 @@ test "among rows with tabs, one with an empty cell is refused, whatever is in th
   expect read_pairs(lines.map(line => indent + line).join("\n")) fails Problem.not_a_pair(at + 1)
 }
 
+// The ways in which a spreadsheet may dress up the number #.
+const dressings: List<Text> = [
+  "#",
+  "$#",
+  "-$#",
+  "$-#",
+  "($#)",
+  "US$#",
+  "R$ #",
+  "£#",
+  "−£ #",
+  "# €",
+  "#\u{a0}€",
+  "¥#",
+  "₹#",
+  "#%",
+  "# %",
+  "%#",
+  "#％",
+]
+
+test "each row of numbers becomes one dot or is refused, wherever it is and however it's dressed" (
+  whole: u32,
+) {
+  (thousands_mark, fraction) = each(
+    ("", ""),
+    ("", ",5"),
+    (",", ".25"),
+    (".", ""),
+    (".", ",25"),
+    (" ", ""),
+    ("\u{202f}", ",5"),
+    ("'", ""),
+    ("’", ".25"),
+  )
+  number = Int(whole).with_commas().replace(",", thousands_mark) + fraction
+  for dressing in dressings {
+    cell = dressing.replace("#", number)
+    for at in [0, 3] {
+      var lines: List<Text> = ["80\t30", "95\t41", "60\t22"]
+      lines.insert(at, "{cell}\t{cell}")
+      dataset = read_pairs(lines.join("\n")) catch _ { continue }
+      expect dataset.dots.size == 4
+    }
+  }
+}
+
+test "a name may have digits and signs in it" {
+  name =
+    each("Q1 $", "US$", "$ in 2019", "% over 65", "2019-20", "31.12.2019", "100 m", "(%)", "$1k")
+  expect read_pairs("{name}\t{name}\n80\t30\n95\t41\n60\t22").title() == "{name} by {name}"
+}
+
 test "a spreadsheet's rows, and one that's typed among them, are read as they were meant" (
   thousandths: i32,
   whole: i16,
