@@ -97,6 +97,7 @@ A printout's colors and page breaks have no test. They were checked by eye in Ch
 - A dot can't have more than twelve digits either, so a column gives up as many as two more decimals where the dots could need the room. It keeps those that the dots need to move, and any that were given within three places of the figures' last digit, so sums such as 9876543210.12 can't go beyond ten billion. If the doodle does, or a spread is under 250 of a dot's last digit, a fit that isn't good is put down to that, and the report says to paste shorter numbers.
 - The report says that there aren't enough dots only if they'd leave too much bare when spaced evenly along the doodle.
 - Pasting onto the page opens the dialog, with just what pasting into its empty field would give. If other unplotted pairs are waiting, it asks before replacing them, and a no leaves them as they were. The two are never joined.
+- The first row is a heading if it has two cells, and neither is empty or a number. A cell that's a number but for a currency or percent sign, brackets around it, spaces or marks between its thousands isn't a name, so a first row with $120, 12% or 1 200 is refused, as any other would be. "Pay ($)", "2019/20" and "%" are names. A heading of plain numbers, such as 2019 and 2020, is read as a pair.
 - A pasted column name can have 40 bytes, which is 40 plain letters, or fewer with accents or in other scripts. A longer one is cut there, and "…" is added. Names that were saved earlier stay as they are.
 - A row that lacks a number is refused. Among lines that are separated by tabs or semicolons, 1,500 is such a row, so a pair that's typed there needs a space after its comma. If any line, even the heading, has a tab between its cells, then a line with tabs only at its ends has an empty cell, whatever else is on it. Otherwise such tabs are just indents.
 - In pasted numbers, 1,200 is twelve hundred, unless the columns are separated by semicolons or another number has a comma that can't mark thousands. If such a paste has both points and commas in its numbers, 1,200 and 1.200 are refused as unclear.

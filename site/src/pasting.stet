@@ -127,10 +127,30 @@ fn take_heading(edit rows: List<Row>) -> (Text, Text)? {
   // A name may have a semicolon in it, so the row below is a better guide to the separator.
   like_next = if rows.get(1)?.separator is some(byte) { split_cells(first.text, byte) } else { [] }
   [x, y] = (if like_next.size == 2 { like_next } else { first.cells }) else return none
-  if [x, y].any(cell => cell.is_empty() or parse_number(cell, false) is not none) { return none }
+  if [x, y].any(cell => cell.is_empty() or could_be_number(cell)) { return none }
   names = (shortened(x), shortened(y))
   _ = rows.remove(0)
   names
+}
+
+// This includes numbers that can't be read, such as $120, 12% and 1 200. Those have to be refused,
+// since taking them for names would lose a pair.
+fn could_be_number(cell: Str) -> Bool {
+  // The capitals in US$ or R$ are part of the sign.
+  signed = if cell.cut('$') is (before, some(after)) {
+    unicode.split_suffix_where(before, unicode.is_upper).0 + after
+  } else {
+    "{cell}"
+  }
+
+  undressed = unicode.split_where(signed, is_dressing).join("")
+  bare = without_brackets(undressed) else undressed
+  parse_number(bare, false) is not none or is_in_thousands(bare.cut(',').0, '.')
+}
+
+// What a spreadsheet may put beside a number, or between its thousands.
+fn is_dressing(char: Char) -> Bool {
+  unicode.category(char) is :currency_symbol | :space_separator or "%％٪'’".contains("{char}")
 }
 
 fn shortened(name: Str) -> Text {

@@ -247,25 +247,7 @@ test "among rows with tabs, one with an empty cell is refused, whatever is in th
 }
 
 // The ways in which a spreadsheet may dress up the number #.
-const dressings: List<Text> = [
-  "#",
-  "$#",
-  "-$#",
-  "$-#",
-  "($#)",
-  "US$#",
-  "R$ #",
-  "£#",
-  "−£ #",
-  "# €",
-  "#\u{a0}€",
-  "¥#",
-  "₹#",
-  "#%",
-  "# %",
-  "%#",
-  "#％",
-]
+const dressings = "#|$#|-$#|$-#|($#)|$ (#)|US$#|R$ #|£#|−£ #|# €|#\u{a0}€|¥#|₹#|#%|# %|%#|#％"
 
 test "each row of numbers becomes one dot or is refused, wherever it is and however it's dressed" (
   whole: u32,
@@ -282,7 +264,7 @@ test "each row of numbers becomes one dot or is refused, wherever it is and howe
     ("’", ".25"),
   )
   number = Int(whole).with_commas().replace(",", thousands_mark) + fraction
-  for dressing in dressings {
+  for dressing in dressings.split('|') {
     cell = dressing.replace("#", number)
     for at in [0, 3] {
       var lines: List<Text> = ["80\t30", "95\t41", "60\t22"]
@@ -294,8 +276,18 @@ test "each row of numbers becomes one dot or is refused, wherever it is and howe
 }
 
 test "a name may have digits and signs in it" {
-  name =
-    each("Q1 $", "US$", "$ in 2019", "% over 65", "2019-20", "31.12.2019", "100 m", "(%)", "$1k")
+  name = each(
+    "Q1 $",
+    "US$",
+    "$ in 2019",
+    "% over 65",
+    "2019-20",
+    "31.12.2019",
+    "100 m",
+    "(%)",
+    "2019 ($)",
+    "$1k",
+  )
   expect read_pairs("{name}\t{name}\n80\t30\n95\t41\n60\t22").title() == "{name} by {name}"
 }
 
