@@ -228,3 +228,16 @@ test "the most dots that there's room for become a dolphin" {
   let_dots_settle(tab)
   expect tab.texts(css(".report b")) == ["2,000 of 2,000", "100%"] and shown_figures(tab) == figures
 }
+
+test "a column that varies too little is told from one that doesn't vary" {
+  (pairs, message) = each(
+    (
+      "1700000000.001,1\n1700000000.002,2\n1700000000.004,5",
+      "The numbers for x differ too little for the digits that are kept. Try taking the same amount off each, or smaller units.",
+    ),
+    ("7,1\n7,2\n7,5", "Both columns have to vary, or there’s no correlation to hold still."),
+  )
+  tab = open_page()
+  tab.paste(css("h1"), pairs)
+  expect tab.texts(css(".reading")) == [message] and tab.is_disabled("Plot them")
+}
