@@ -115,6 +115,35 @@ test "the decimals change just at a power of ten, wherever the column lies" (mid
   }
 }
 
+test "columns are told to vary just when one of them has the same number throughout" (
+  whole: i32,
+  tails: [Bool; 3],
+) {
+  // The numbers differ in a last decimal, which may be beyond what even a float can hold.
+  zeros = "0".repeat(each(0, 3, 9, 12, 20))
+  column = List.filled_by(3, i => {
+    if tails[i] { "{whole}.{zeros}1" } else { ["{whole}", "{whole}.0", "{whole}00e-2"][i] }
+  })
+
+  (other, does_other_vary) = each(([1, 2, 5], true), ([7, 7, 7], false))
+  is_first = each(true, false)
+  lines = List.filled_by(3, i => if is_first {
+    "{column[i]} {other[i]}"
+  } else {
+    "{other[i]} {column[i]}"
+  })
+
+  do_both_vary = does_other_vary and tails.has(true) and tails.has(false)
+  _ = read_pairs(lines.join("\n")) catch problem {
+    expect problem.message().contains("have to vary") == not do_both_vary
+    expect problem.message().contains("for {if is_first { "x" } else { "y" }} differ")
+      == do_both_vary
+    return
+  }
+
+  expect do_both_vary
+}
+
 test "a number can be anything that rounds to less than a trillion" {
   expect pairs("999999999999.4 1\n-999999999999.4 2\n0 4")[..2]
     == ["999999999999 1.00000", "-999999999999 2.00000"]
