@@ -93,7 +93,7 @@ A printout's colors and page breaks have no test. They were checked by eye in Ch
 ## What the brief left open
 
 - A spread is a sample standard deviation, and the correlation is Pearson's, to three decimals. Means and spreads have two decimals, enough to show three digits of a spread that's below 1, and none if it's 1,000 or more. They never have more than the column can keep. A half rounds away from zero.
-- There can be 3 to 2,000 pairs, of numbers that round to less than a trillion, and both columns have to vary enough for their spreads to show. A column is rounded to twelve digits of its largest number, and to at most twelve decimals.
+- There can be 3 to 2,000 pairs, of numbers that round to less than a trillion, and both columns have to vary enough for their spreads to show. A column is rounded to twelve digits of its largest number, and to at most twelve decimals. If it varies, but its spread doesn't show in those, the refusal names it and says that its numbers differ too little for the digits that are kept.
 - A dot can't have more than twelve digits either, so a column gives up as many as two more decimals where the dots could need the room. It keeps those that the dots need to move, and any that were given within three places of the figures' last digit, so sums such as 9876543210.12 can't go beyond ten billion. If the doodle does, or a spread is under 250 of a dot's last digit, a fit that isn't good is put down to that, and the report says to paste shorter numbers.
 - The report says that there aren't enough dots only if they'd leave too much bare when spaced evenly along the doodle.
 - Pasting onto the page opens the dialog, with just what pasting into its empty field would give. If other unplotted pairs are waiting, it asks before replacing them, and a no leaves them as they were. The two are never joined.

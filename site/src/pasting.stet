@@ -13,6 +13,7 @@ pub type Problem =
   | too_few(Int)
   | too_many(Int)
   | no_spread
+  | too_little_spread(name: Text)
 
 pub fn Problem.message(self) -> Text {
   match self {
@@ -26,6 +27,9 @@ pub fn Problem.message(self) -> Text {
     :too_many(count) =>
       "There’s room for {max_dots.with_commas()} pairs, and this has {count.with_commas()}."
     :no_spread => "Both columns have to vary, or there’s no correlation to hold still."
+    :too_little_spread(name) =>
+      "The numbers for {name} differ too little for the digits that are kept. "
+        + "Try taking the same amount off each, or smaller units."
   }
 }
 
@@ -79,8 +83,27 @@ pub fn read_pairs(text: Str) -> Dataset fails Problem {
   })
 
   dataset = Dataset { x_name, y_name, scales, dots }
-  if dataset.cloud() is none { fail Problem.no_spread }
-  dataset
+  if dataset.cloud() is not none { return dataset }
+  if not (varies(rows, 0, xs) and varies(rows, 1, ys)) { fail Problem.no_spread }
+  fail Problem.too_little_spread(if x_has_spread(dataset) { y_name } else { x_name })
+}
+
+// Numbers with very many digits can differ, and still be read as the same float.
+fn varies(rows: [Row], column: Size, numbers: [F64]) -> Bool {
+  numbers.min() != numbers.max()
+    or Set.of(rows.map(row => significant_digits(row.cells[column]))).size > 1
+}
+
+fn significant_digits(cell: Str) -> Text {
+  digits = unicode.split_where(cell.lower_ascii().cut('e').0, char => not char.is_digit()).join("")
+  unicode.trim_where(digits, char => char == '0')
+}
+
+// Whether x could be plotted against itself.
+fn x_has_spread(dataset: Dataset) -> Bool {
+  scales = Scales { x: dataset.scales.x, y: dataset.scales.x }
+  dots = dataset.dots.map(dot => Dot { x: dot.x, y: dot.x })
+  Dataset { ..dataset, scales, dots }.cloud() is not none
 }
 
 fn split_rows(text: Str) -> List<Row> {

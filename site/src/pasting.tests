@@ -79,7 +79,7 @@ test "the figures have digits to suit the size of the spread" {
 // The spread that's displayed for a column, whose numbers are separated by spaces.
 fn shown_spread(column: Str) -> Text? fails Problem {
   lines = column.words().list().map(word => "{word} {word}")
-  shown = try (figures(lines.join("\n")) catch :no_spread { none })
+  shown = try (figures(lines.join("\n")) catch :too_little_spread(_) { none })
   expect shown[2] == shown[3]
   shown[2]
 }
