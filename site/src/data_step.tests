@@ -1,6 +1,6 @@
 import test_tabs { css, wait }
 import ./page_helpers {
-  color_at, dot_green, headline, let_dots_settle, make_picture, open_page, plot_pairs,
+  color_at, dot_green, download, headline, let_dots_settle, make_picture, open_page, plot_pairs,
   shown_figures, tile_titles,
 }
 
@@ -240,4 +240,19 @@ test "a column that varies too little is told from one that doesn't vary" {
   tab = open_page()
   tab.paste(css("h1"), pairs)
   expect tab.texts(css(".reading")) == [message] and tab.is_disabled("Plot them")
+}
+
+test "sets that would have the same entry in the list are numbered, there alone" {
+  tab = open_page()
+  plot_pairs(tab, "1,2\n2,4\n3,5")
+  plot_pairs(tab, "1,9\n2,4\n3,1")
+  if each(false, true) { tab.reload() }
+  expect tab.texts(css("option"))[4..] == ["y by x (3)", "y by x 2 (3)"]
+  for (choice, first_row) in [("4", "1.00000,2.00000"), ("5", "1.00000,9.00000")] {
+    tab.type("Data", choice)
+    expect download(tab).lines()[1] == first_row
+    tab.click("Class sheet")
+    expect tab.texts(css(".class-sheet h2")) == ["y by x"]
+    tab.click("Close")
+  }
 }
