@@ -2,7 +2,7 @@
 import icons { Icon }
 import storage
 import widgets/dialog
-import ./dataset { Dataset }
+import ./dataset { Dataset, entries_for }
 import ./library
 import ./numbers { NumbersButton }
 import ./pasting { read_pairs }
@@ -107,8 +107,8 @@ pub view DataStep() {
       on.change={studio.open(@choices[value])}
       on.paste={take_paste(event)}
     >
-      for index, dataset in @choices key index {
-        <option value={index}>"{dataset.title()} ({dataset.dots.size})"</option>
+      for index, entry in entries_for(@choices) key index {
+        <option value={index}>{entry}</option>
       }
     </select>
     <div class="pair">

@@ -8,6 +8,16 @@ pub data Dataset is Json { x_name: Text, y_name: Text, scales: Scales, dots: Lis
 
 pub fn Dataset.title(self) -> Text { "{@y_name} by {@x_name}" }
 
+// What the list of data calls each set.
+pub fn entries_for(datasets: [Dataset]) -> List<Text> {
+  claim result.size == datasets.size
+  claim every later in 0..result.size {
+    every earlier in 0..later { result[earlier] != result[later] }
+  }
+
+  datasets.map(dataset => "{dataset.title()} ({dataset.dots.size})")
+}
+
 // Returns none unless the dots can be plotted, which takes a spread that shows on each axis.
 pub fn Dataset.cloud(self) -> Cloud? {
   claim if result is some(cloud) { cloud.dots == @dots and cloud.scales == @scales }
