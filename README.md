@@ -104,6 +104,7 @@ A printout's colors and page breaks have no test. They were checked by eye in Ch
 - Stretching includes a diagonal stretch to suit the correlation, which can be switched off. Neither stretch goes beyond five to one, so a correlation very near 1 or -1 gives a poor fit.
 - A dot is on a line if it's within 0.06 of a spread, and it covers the line for 0.12 around it. A fit isn't saved, but is measured whenever its picture is shown.
 - A move takes a dot at most 0.15% of the way from the plot's center to its edge, apart from rounding. That grows to six times as far if the dots are slow to arrive, and grows with their number beyond 400.
+- If sets of data would have the same entry in the list, the later ones are numbered there, as in "y by x 2 (3)". The numbers follow the list, so forgetting a set may change them. Titles have no number anywhere else.
 - Each set of figures has its own gallery, since a morph between two sets would change them. Two sets of data share one only if they also have as many dots, with as many decimals.
 - The dots stop when they arrive, when they get no nearer, or after about ten seconds. A morph then ends on the saved dots exactly.
 - Stop here saves the dots as they are, with their verdict. Choosing something else while they creep saves nothing.

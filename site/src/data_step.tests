@@ -243,6 +243,7 @@ test "a column that varies too little is told from one that doesn't vary" {
 }
 
 test "sets that would have the same entry in the list are numbered, there alone" {
+  set_time_limit(2m)
   tab = open_page()
   plot_pairs(tab, "1,2\n2,4\n3,5")
   plot_pairs(tab, "1,9\n2,4\n3,1")
@@ -251,6 +252,7 @@ test "sets that would have the same entry in the list are numbered, there alone"
   for (choice, first_row) in [("4", "1.00000,2.00000"), ("5", "1.00000,9.00000")] {
     tab.type("Data", choice)
     expect download(tab).lines()[1] == first_row
+    make_picture(tab, "Star")
     tab.click("Class sheet")
     expect tab.texts(css(".class-sheet h2")) == ["y by x"]
     tab.click("Close")

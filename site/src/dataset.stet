@@ -2,6 +2,7 @@ import json { Json }
 import ./cloud { Cloud }
 import ./dots { Dot, Scales, max_dots, min_dots }
 import ./figures { Figures, are_figures_of }
+import ./titles { unused_title }
 
 // Pairs of numbers as they were given, before any coaxing.
 pub data Dataset is Json { x_name: Text, y_name: Text, scales: Scales, dots: List<Dot> }
@@ -15,7 +16,15 @@ pub fn entries_for(datasets: [Dataset]) -> List<Text> {
     every earlier in 0..later { result[earlier] != result[later] }
   }
 
-  datasets.map(dataset => "{dataset.title()} ({dataset.dots.size})")
+  var entries = List<Text>()
+  for dataset in datasets {
+    // A browser shows a run of spaces as one, so titles can't be told apart by those.
+    shown = dataset.title().words().list().join(" ")
+    count = " ({dataset.dots.size})"
+    entries.push(unused_title(shown, title => entries.has(title + count)) + count)
+  }
+
+  entries
 }
 
 // Returns none unless the dots can be plotted, which takes a spread that shows on each axis.

@@ -83,14 +83,3 @@ pub fn Picture.cloud(self, original: Cloud) -> Cloud? {
 
   if @scales == original.scales { original.rearranged(@dots) } else { none }
 }
-
-// Adds a number to a title if that's needed to tell it from the others.
-pub fn unused_title(title: Str, pictures: [Picture]) -> Text {
-  var candidate: Text = title, number = 1
-  while pictures.any(picture => picture.title == candidate) {
-    number += 1
-    candidate = "{title} {number}"
-  }
-
-  candidate
-}

@@ -5,10 +5,11 @@ import ./album
 import ./dataset { Dataset }
 import ./doodle { Doodle }
 import ./library
-import ./picture { Ending, Exhibit, Picture, unused_title }
+import ./picture { Ending, Exhibit, Picture }
 import ./plane { Point, points_of, reach_for, usual_reach }
 import ./sketchpad { Sketch }
 import ./stage { Stage }
+import ./titles { unused_title }
 
 pub type Subject = sketch | original | picture(Exhibit)
 
@@ -99,7 +100,7 @@ pub fn stop_early() {
 fn finish(doodle: Doodle, ending: Ending) {
   picture = Picture {
     id: page.uuid(),
-    title: unused_title(sketchpad.sketch.title else "My doodle", @pictures),
+    title: unused_title(sketchpad.sketch.title else "My doodle", title => @pictures.any(other => other.title == title)),
     made_at: Clock.now(),
     scales: @cloud.scales,
     dots: @cloud.dots,
