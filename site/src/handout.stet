@@ -77,8 +77,8 @@ pub fn Handout.notes(self, x_name: Str, y_name: Str) -> List<Text> {
 
 fn note(name: Str, decimals: Int, own: Int) -> Text? {
   if decimals == own { return none }
-  needed = decimals.with_noun("decimal", "decimals")
-  "In the file, {name} needs {needed}, where the data has {if own == 0 { "none" } else { "{own}" }}."
+  given = decimals.with_noun("decimal", "decimals")
+  "In the file, {name} has {given}, where the data has {if own == 0 { "none" } else { "{own}" }}."
 }
 
 // From the data's own decimals to all of the grid's. One column keeps its own if it can, and apart

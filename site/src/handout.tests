@@ -57,12 +57,12 @@ test "there's a note for just the columns that have more than their own decimals
   original = cloud_of("1,0.5\n2,2\n4,7")
   (x, y, expected) = each(
     (0, 1, ""),
-    (1, 1, "In the file, Age needs 1 decimal, where the data has none."),
-    (0, 3, "In the file, Pay needs 3 decimals, where the data has 1."),
+    (1, 1, "In the file, Age has 1 decimal, where the data has none."),
+    (0, 3, "In the file, Pay has 3 decimals, where the data has 1."),
     (
       2,
       2,
-      "In the file, Age needs 2 decimals, where the data has none. In the file, Pay needs 2 decimals, where the data has 1.",
+      "In the file, Age has 2 decimals, where the data has none. In the file, Pay has 2 decimals, where the data has 1.",
     ),
   )
   handout = Handout { original, decimals: Decimals { x, y }, renderings: [] }

@@ -140,7 +140,7 @@ test "a picture in whole numbers still has its panel's figures, and is what the 
 test "a column that needs more decimals has them in every row, and only the screen says so" {
   set_time_limit(2m)
   pairs = "Rating,Age\n{whole_pairs(100, 1.5, 12.0)}"
-  note = "In the file, Rating needs 1 decimal, where the data has none."
+  note = "In the file, Rating has 1 decimal, where the data has none."
   tab = open_page()
   (original, star) = open_sheet(tab, pairs, "Star")
   file = download_sheet(tab)
