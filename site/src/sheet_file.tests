@@ -2,11 +2,14 @@
 import test_tabs { BrowserTab, css }
 import vectors { vec2 }
 import ./dots { decimal_text }
-import ./helpers { pairs_made_by, test_pairs, whole_pairs }
+import ./fit { Fit }
+import ./helpers { cloud_of, coaxed_picture, pairs_made_by, test_pairs, whole_pairs }
 import ./pasting { read_pairs }
 import ./page_helpers {
   download, let_dots_settle, make_picture, open_page, plot_pairs, spreadsheet_figures, tile,
 }
+import ./plane { points_of }
+import ./stencils { Stencil }
 import ./sheet_helpers {
   download_sheet, draws, expect_rounding, figures_under, headings, in_panel, pairs_in, toggle,
   store_copies, rows_for,
@@ -135,6 +138,25 @@ test "a picture in whole numbers still has its panel's figures, and is what the 
   tab.reload()
   tab.click("Class sheet")
   expect headings(tab) == ["A Star", "B Original"] and rows_for(download_sheet(tab), "A") == rows
+}
+
+// How well a letter's rows fit the doodle, as it's stretched for these pairs.
+fn fit_of(rows: [Text], pairs: Str, stencil: Stencil) -> Fit {
+  Fit.of(points_of(cloud_of(rows.join("\n"))), coaxed_picture(cloud_of(pairs), stencil).doodle)
+}
+
+test "a poor fit keeps its shape, and gets the decimals that that takes" {
+  set_time_limit(2m)
+  pairs = pairs_made_by(40, (a, b) => "{1 + a % 5},{1 + b % 5}")
+  tab = open_page()
+  _ = open_sheet(tab, pairs, "Star")
+  expect tab.texts(css(".report b")) == ["40 of 40", "69%"]
+  expect tab.texts(css(in_panel("B", ".verdict"))) == ["Poor fit"]
+  expect figures_under(tab, "B") == ["3.40", "3.00", "1.37", "1.50", "-0.224", "40"]
+  rows = rows_for(download_sheet(tab), "B")
+  fit = fit_of(rows, pairs, :star)
+  expect fit.dots_on_lines >= 36 and fit.percent_covered >= 63
+  expect tab.has_text(css(".tools p"), "In the file, y has 1 decimal, where the data has none.")
 }
 
 test "a column that needs more decimals has them in every row, and only the screen says so" {
