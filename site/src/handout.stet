@@ -19,7 +19,8 @@ pub type Handout {
   claim are_exact(@original.dots, @original.scales, @decimals)
   claim every rendering in @renderings { is_fair(rendering, @original, @decimals) }
 
-// Whether a picture has been rounded to these decimals, and has kept its figures and its verdict.
+// Whether a picture has been rounded to these decimals, and has kept its figures, its verdict and
+// its shape.
 pub spec fn is_fair(rendering: Rendering, original: Cloud, decimals: Decimals) -> Bool {
   (picture, cloud) = (rendering.picture, rendering.cloud)
   holds_still(original, cloud)
@@ -27,6 +28,16 @@ pub spec fn is_fair(rendering: Rendering, original: Cloud, decimals: Decimals) -
     and rendering.verdict == Fit.of(points_of(cloud), picture.doodle).verdict()
     and picture.cloud(original) is some(saved)
     and rendering.verdict == Fit.of(points_of(saved), picture.doodle).verdict()
+    and keeps_shape(
+      Fit.of(points_of(saved), picture.doodle),
+      Fit.of(points_of(cloud), picture.doodle),
+    )
+}
+
+// Whether at least nine tenths is left of each measure that the report gives.
+spec fn keeps_shape(saved: Fit, kept: Fit) -> Bool {
+  10 * kept.dots_on_lines >= 9 * saved.dots_on_lines
+    and 10 * kept.percent_covered >= 9 * saved.percent_covered
 }
 
 // Whether each number has these decimals, and is less than the last of them from the saved one.

@@ -7,9 +7,7 @@ fn decimals_of(original: Cloud, pictures: [Picture]) -> (Int, Int) {
   (decimals.x, decimals.y)
 }
 
-fn verdict_of(cloud: Cloud, picture: Picture) -> Verdict {
-  Fit.of(points_of(cloud), picture.doodle).verdict()
-}
+fn fit_of(cloud: Cloud, picture: Picture) -> Fit { Fit.of(points_of(cloud), picture.doodle) }
 
 fn every_stencil(original: Cloud) -> List<Picture> {
   Stencil.all.map(stencil => coaxed_picture(original, stencil))
@@ -82,7 +80,7 @@ test "one column keeps its own decimals, even if the other then needs many more"
   expect order.size == 18 and order.last() == "5,5"
 }
 
-test "any data can be handed out, with its pictures' figures and verdicts" (
+test "any data can be handed out, with its pictures' figures, verdicts and shapes" (
   drawn: List<(i16, i16)>,
   stencil: Stencil,
 ) {
@@ -94,5 +92,8 @@ test "any data can be handed out, with its pictures' figures and verdicts" (
   saved = picture.cloud(original) else panic("coaxing keeps the figures")
   cloud = Handout.of(original, [picture]).renderings[0].cloud
   expect cloud.figures == original.figures
-  expect verdict_of(cloud, picture) == verdict_of(saved, picture)
+  (before, after) = (fit_of(saved, picture), fit_of(cloud, picture))
+  expect after.verdict() == before.verdict()
+  expect 10 * after.dots_on_lines >= 9 * before.dots_on_lines
+  expect 10 * after.percent_covered >= 9 * before.percent_covered
 }
