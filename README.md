@@ -124,6 +124,7 @@ A printout's colors and page breaks have no test. They were checked by eye in Ch
 - The original's numbers in the file have exactly the data's values.
 - Within a column, every row of the file has the same number of decimals, whatever its letter.
 - A picture's number in the file is less than one of its last digit away from the saved number.
+- A panel has at least nine tenths as many dots on the lines as its picture, and covers at least nine tenths as much of the doodle, as the report gives those.
 
 **What it does**
 
@@ -140,7 +141,7 @@ A printout's colors and page breaks have no test. They were checked by eye in Ch
 
 **What the tickets left open**
 
-- A column can have its own decimals if every picture on the sheet can be rounded to them and keep both its five figures and its verdict. Otherwise it gets as few more as it takes, and one column keeps its own if more in the other are enough. So ticking, unticking or deleting a picture may change the others' numbers.
+- A column can have its own decimals if every picture on the sheet can be rounded to them and keep its five figures, its verdict and nine tenths of each of its two measures. Otherwise it gets as few more as it takes, and one column keeps its own if more in the other are enough. So ticking, unticking or deleting a picture may change the others' numbers.
 - Roundings are found by a search of limited length, so it can miss one, most likely for a fit that's on the edge of its verdict. No rounding puts a mean exactly on a half of its last digit unless the picture's is there already, since a spreadsheet might show that either way.
 - Where a column has more than its own decimals, the original's numbers end in zeros, which a class may notice.
 - A panel draws the file's rounded dots, and its quartiles are theirs, so they may differ a little from the saved picture's.

@@ -68,6 +68,16 @@ pub proof fn worse_is_never_praised(fit: Fit, worse: Fit) {
   claim Int(worse.verdict()) >= Int(fit.verdict())
 }
 
+// How much of each measure a picture has to keep when its dots are rounded.
+const kept_percent = 90
+
+// The verdict alone wouldn't do, since a poor one can't get worse.
+pub fn Fit.can_stand_for(self, saved: Fit) -> Bool {
+  @verdict() == saved.verdict()
+    and 100 * @dots_on_lines >= kept_percent * saved.dots_on_lines
+    and 100 * @percent_covered >= kept_percent * saved.percent_covered
+}
+
 fn Fit.reaches(self, percent: Percent) -> Bool {
   @has_on_lines(percent) and @percent_covered >= percent
 }

@@ -118,16 +118,17 @@ fn render(exhibit: Exhibit, decimals: Decimals) -> Rendering? {
     identical(rendering.picture, exhibit.picture)
       and rendering.verdict == exhibit.fit.verdict()
       and rendering.verdict == Fit.of(points_of(rendering.cloud), exhibit.picture.doodle).verdict()
+      and keeps_shape(exhibit.fit, Fit.of(points_of(rendering.cloud), exhibit.picture.doodle))
       and holds_still(exhibit.cloud, rendering.cloud)
       and is_rounding(rendering.cloud, exhibit.picture.dots, decimals)
   }
 
-  (picture, verdict) = (exhibit.picture, exhibit.fit.verdict())
+  picture = exhibit.picture
   for attempt in 0..attempts_for(picture.dots.size) {
     cloud = try rounded(exhibit.cloud, decimals, attempt)
     if is_near(cloud, exhibit.cloud, decimals)
-        and Fit.of(points_of(cloud), picture.doodle).verdict() == verdict {
-      return Rendering { picture, cloud, verdict }
+        and Fit.of(points_of(cloud), picture.doodle).can_stand_for(exhibit.fit) {
+      return Rendering { picture, cloud, verdict: exhibit.fit.verdict() }
     }
   }
 

@@ -47,8 +47,12 @@ test "a column gets another decimal if its own would spoil a picture, and the ot
 test "a column gets another decimal if its own can't keep one picture's figures" {
   original = sample_cloud(3)
   (dolphin, heart) = (coaxed_picture(original, :dolphin), coaxed_picture(original, :heart))
-  expect decimals_of(original, []) == (0, 2) and decimals_of(original, [dolphin]) == (0, 2)
-  expect decimals_of(original, [dolphin, heart]) == (1, 2)
+  expect decimals_of(original, [dolphin]) == (1, 2)
+
+  // Without their doodles, they have only their figures to keep.
+  bare = [dolphin, heart].map(picture => Picture { ..picture, doodle: Doodle {} })
+  expect decimals_of(original, []) == (0, 2) and decimals_of(original, bare[..1]) == (0, 2)
+  expect decimals_of(original, bare) == (1, 2)
 }
 
 test "there's a note for just the columns that have more than their own decimals" {
