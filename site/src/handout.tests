@@ -1,5 +1,5 @@
 import ./doodle { Doodle }
-import ./helpers { cloud_of, coaxed_picture, sample_cloud, test_pairs, whole_pairs }
+import ./helpers { cloud_of, coaxed_picture, pairs_made_by, sample_cloud, test_pairs, whole_pairs }
 import ./stencils { Stencil }
 
 fn decimals_of(original: Cloud, pictures: [Picture]) -> (Int, Int) {
@@ -23,6 +23,14 @@ test "whole numbers stay whole, though their figures have two decimals" {
   set_time_limit(2m)
   original = cloud_of(whole_pairs(each(20, 60, 150), 8.0, 15.0))
   expect decimals_of(original, every_stencil(original)) == (0, 0)
+}
+
+test "marks stay whole, though most of their roundings would spoil a picture" {
+  set_time_limit(2m)
+  (count, marks, stencil) =
+    each((150, 21, Stencil.star), (150, 26, Stencil.cat), (500, 21, Stencil.dolphin))
+  original = cloud_of(pairs_made_by(count, (a, b) => "{a % marks},{b % marks}"))
+  expect decimals_of(original, [coaxed_picture(original, stencil)]) == (0, 0)
 }
 
 test "a rough or a poor fit costs no decimals, and keeps its verdict" {

@@ -159,6 +159,24 @@ test "a poor fit keeps its shape, and gets the decimals that that takes" {
   expect tab.has_text(css(".tools p"), "In the file, y has 1 decimal, where the data has none.")
 }
 
+test "marks out of 20 stay whole, though few of their roundings keep a good fit" {
+  set_time_limit(2m)
+  pairs = pairs_made_by(150, (a, b) => "{a % 21},{b % 21}")
+  tab = open_page()
+  (original, star) = open_sheet(tab, "Quiz,Essay\n{pairs}", "Star")
+  file = download_sheet(tab)
+  expect file.lines()[1] == "A,16,11" and not tab.has_text(css(".class-sheet"), "decimal")
+  rows = rows_for(file, "B")
+  expect_rounding(rows_for(file, "A"), original, [0, 0])
+  expect_rounding(rows, star, [0, 0])
+  expect spreadsheet_figures("x,y\n{rows.join("\n")}") == ["9.65", "9.95", "5.85", "6.19", "0.060"]
+  expect fit_of(rows, pairs, :star).verdict() == :good and tab.count(css(".verdict")) == 0
+
+  tab.reload()
+  tab.click("Class sheet")
+  expect download_sheet(tab) == file
+}
+
 test "a column that needs more decimals has them in every row, and only the screen says so" {
   set_time_limit(2m)
   pairs = "Rating,Age\n{whole_pairs(100, 1.5, 12.0)}"
