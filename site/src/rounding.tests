@@ -1,6 +1,9 @@
 import ./decimals { own_decimals }
 import ./dots { Scales }
+import ./fit { Fit }
+import ./handout { Handout }
 import ./helpers { cloud_of, coaxed_picture, sample_cloud, whole_pairs }
+import ./plane { points_of }
 import ./stencils { Stencil }
 
 const whole = Decimals { x: 0, y: 0 }
@@ -85,10 +88,11 @@ fn ways_for(column: [Coordinate], cloud: Cloud, is_x: Bool) -> List<List<Coordin
   ways
 }
 
-fn has_a_way(cloud: Cloud) -> Bool {
+fn has_a_way(cloud: Cloud, is_wanted: fn(Cloud) -> Bool) -> Bool {
   ys = ways_for(cloud.dots.map(dot => dot.y), cloud, false)
   ways_for(cloud.dots.map(dot => dot.x), cloud, true).any(x => ys.any(y => {
-    cloud.rearranged(List.filled_by(x.size, i => Dot { x: x[i], y: y[i] })) is not none
+    cloud.rearranged(List.filled_by(x.size, i => Dot { x: x[i], y: y[i] })) is some(way)
+      and is_wanted(way)
   }))
 }
 
@@ -99,8 +103,31 @@ test "for a few dots, the search finds a way just when trying them all does" {
     (count, spread) = ([6, 9, 11][seed % 3], [1.5, 3.0, 6.0, 15.0][seed % 4])
     cloud = coaxed(cloud_of(whole_pairs(count, spread, 4.0, seed: seed)), :star)
     found = rounded(cloud, whole, 0)
-    expect (found is not none) == has_a_way(cloud)
+    expect (found is not none) == has_a_way(cloud, _ => true)
     _ = answers.add(found is none)
+  }
+
+  expect answers.size == 2
+}
+
+test "a few dots are handed out whole just when some rounding keeps their figures and their fit" {
+  set_time_limit(3m)
+  var answers = Set<Bool>()
+  for seed in 0..48 {
+    (count, spread) = ([9, 11, 13][seed % 3], [5.0, 7.0, 9.0, 12.0][seed % 4])
+    original = cloud_of(whole_pairs(count, spread, 10.0, seed: seed))
+    picture = coaxed_picture(original, Stencil.all[seed / 6])
+    exhibit = picture.exhibit(original) else panic("coaxing keeps the figures")
+    (cloud, fit) = (exhibit.cloud, exhibit.fit)
+    is_possible = has_a_way(cloud, way => {
+      kept = Fit.of(points_of(way), picture.doodle)
+      kept.verdict() == fit.verdict()
+        and 10 * kept.dots_on_lines >= 9 * fit.dots_on_lines
+        and 10 * kept.percent_covered >= 9 * fit.percent_covered
+    })
+
+    expect (Handout.of(original, [picture]).decimals == whole) == is_possible
+    _ = answers.add(is_possible)
   }
 
   expect answers.size == 2
