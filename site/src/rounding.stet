@@ -3,11 +3,10 @@
 // Taking each number to its nearer side often does. If it doesn't, this wanders among the other
 // ways, changing one number's side at a time, and prefers the changes that bring the figures back.
 import random { Rng }
-import vectors { vec2 }
 import ./cloud { Cloud }
 import ./decimals { Decimals, last_digit }
 import ./dots { Coordinate, Dot }
-import ./plane { Plane, Point }
+import ./gauge { Gauge }
 
 // There may be no way, and there are too many to try them all.
 const most_steps = 100_000
@@ -17,11 +16,9 @@ const most_steps = 100_000
 const first_choices = 8
 const steps_per_choice = 16
 
-// These two are in nudges (see Gauge), and were tuned against trying every way on small clouds.
-// The first is the setback that a step may usually make, and the second keeps a column that's
-// right from being given up lightly.
+// The setback that a step may usually make, in nudges (see Gauge). It was tuned against trying
+// every way on small clouds.
 const usual_setback = 0.7
-const cost_of_a_wrong_column = 1.5
 
 // A number that can go either way. `other` is the side that it isn't on at present.
 type Choice { index: Size, is_x: Bool, other: Coordinate, from_halfway: F64 }
@@ -80,9 +77,7 @@ fn Search.first_side(
 
 fn Search.wander(edit self, cloud: Cloud, gauge: Gauge) -> Cloud? {
   @choices.sort_by(choice => choice.from_halfway)
-  var sums = Sums {}
-  for dot in @dots { sums = sums.swapped(vec2(0.0, 0.0), gauge.plane.point(dot)) }
-
+  var sums = gauge.sums_of(@dots)
   var miss = gauge.miss(sums), steps = 0
   while steps < most_steps and not @choices.is_empty() {
     steps += 1
@@ -105,54 +100,4 @@ fn Search.wander(edit self, cloud: Cloud, gauge: Gauge) -> Cloud? {
   }
 
   none
-}
-
-// The sums from which the figures follow, in the plot's coordinates.
-type Sums { x: F64 = 0.0, y: F64 = 0.0, xx: F64 = 0.0, yy: F64 = 0.0, xy: F64 = 0.0 }
-
-fn Sums.swapped(self, gone: Point, added: Point) -> Sums {
-  Sums {
-    x: @x + added.x - gone.x,
-    y: @y + added.y - gone.y,
-    xx: @xx + added.x * added.x - gone.x * gone.x,
-    yy: @yy + added.y * added.y - gone.y * gone.y,
-    xy: @xy + added.x * added.y - gone.x * gone.y,
-  }
-}
-
-// `slack` is how far a column's mean or spread can stray and still show the same digits, and
-// `nudge` is about how far one change of side takes it.
-type Gauge { plane: Plane, count: F64, slack: Point, nudge: Point }
-
-fn Gauge.new(cloud: Cloud, digit_x: Int, digit_y: Int) -> Gauge {
-  (plane, count) = (Plane.of(cloud), F64(cloud.dots.size))
-  spreads = vec2(F64(plane.x.spread), F64(plane.y.spread))
-  steps = vec2(F64(cloud.scales.x.step), F64(cloud.scales.y.step))
-  Gauge {
-    plane,
-    count,
-    slack: vec2(0.5, 0.5).over(spreads),
-    nudge: vec2(F64(digit_x), F64(digit_y)).over(spreads.times(steps)) / count,
-  }
-}
-
-// How far the figures are from showing their digits, in nudges.
-fn Gauge.miss(self, sums: Sums) -> F64 {
-  (mean_x, mean_y) = (sums.x / @count, sums.y / @count)
-  spread_x = (max(sums.xx - sums.x * mean_x, 1e-9) / (@count - 1.0)).sqrt()
-  spread_y = (max(sums.yy - sums.y * mean_y, 1e-9) / (@count - 1.0)).sqrt()
-  correlation = (sums.xy - sums.x * mean_y) / (@count - 1.0) / spread_x / spread_y
-  column_miss(mean_x, spread_x, @slack.x, @nudge.x)
-    + column_miss(mean_y, spread_y, @slack.y, @nudge.y)
-    + excess(correlation - @plane.correlation, 0.0005, max(@nudge.x, @nudge.y))
-}
-
-fn column_miss(mean: F64, spread: F64, slack: F64, nudge: F64) -> F64 {
-  miss = excess(mean, slack, nudge) + excess(spread - 1.0, slack, nudge)
-  if miss > 0.0 { miss + cost_of_a_wrong_column } else { 0.0 }
-}
-
-// A hair is let off, since a figure may have to lie on the very edge of its digits.
-fn excess(error: F64, slack: F64, nudge: F64) -> F64 {
-  max((error.abs() - slack) / nudge - 0.001, 0.0)
 }
