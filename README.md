@@ -21,7 +21,7 @@ It's written in Stet, whose pages are experimental, and it has only been tried i
 
 Any three dots lie on an ellipse around their center, and sliding all three along it changes none of the five figures. `herd.stet` proposes such slides, toward spots that `tailor.stet` has spread along the doodle. `cloud.stet` alone can make one, and it first works out the figures again. Dots are whole numbers on a fine grid, so that arithmetic is exact. `fit.stet` judges the result, and `picture.stet` ties that to what was saved. None of those files knows about the page, whose state is mostly in `studio.stet`. They're all in site/src.
 
-A class sheet saves only which entry has which letter and whether it's hidden, which is `lineup.stet`. `handout.stet` chooses the file's decimals for the pictures that are on it, and checks each rounding that `rounding.stet` proposes. From those, `panel.stet` works out the panels and the file, and keeps a hidden panel's dots from the views. The sheet's state is in `sheet.stet`.
+A class sheet saves only which entry has which letter and whether it's hidden, which is `lineup.stet`. `handout.stet` chooses the file's decimals for the pictures that are on it, and checks each rounding that's proposed. `rounding.stet` looks for one that keeps the figures, and if that spoils the fit, `refitting.stet` looks for one that keeps both. From those, `panel.stet` works out the panels and the file, and keeps a hidden panel's dots from the views. The sheet's state is in `sheet.stet`.
 
 ## The rules
 
@@ -142,7 +142,7 @@ A printout's colors and page breaks have no test. They were checked by eye in Ch
 **What the tickets left open**
 
 - A column can have its own decimals if every picture on the sheet can be rounded to them and keep its five figures, its verdict and nine tenths of each of its two measures. Otherwise it gets as few more as it takes, and one column keeps its own if more in the other are enough. So ticking, unticking or deleting a picture may change the others' numbers.
-- Roundings are found by a search of limited length, so it can miss one, most likely for a fit that's on the edge of its verdict. No rounding puts a mean exactly on a half of its last digit unless the picture's is there already, since a spreadsheet might show that either way.
+- Roundings are found by a search of limited length, so it can miss one, most likely where very few would do, as with a dozen or two dots. No rounding puts a mean exactly on a half of its last digit unless the picture's is there already, since a spreadsheet might show that either way.
 - Where a column has more than its own decimals, the original's numbers end in zeros, which a class may notice.
 - A panel draws the file's rounded dots, and its quartiles are theirs, so they may differ a little from the saved picture's.
 - If the panels were lettered afresh between a deletion and its Undo, the picture comes back unticked.

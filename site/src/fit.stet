@@ -6,7 +6,7 @@ import ./plane { Point }
 // In spreads, how near to a line a dot has to be to count as on it, and how far from itself it
 // covers one.
 pub const on_line_distance = 0.06
-const covering_distance = 0.12
+pub const covering_distance = 0.12
 
 type Percent = Int where 0 <= it <= 100
 
@@ -30,12 +30,9 @@ pub fn Fit.of(points: [Point], doodle: Doodle) -> Fit {
   require points.size >= 1
   claim result.dot_count == points.size
 
-  // A saved doodle may have been damaged, and have no lines.
-  spots: List<Point> = if doodle.length() > 0.0 { doodle.even_spots(400) } else { [] }
-
   // A whole gallery is measured as it opens, so each spot only looks at the dots above or below it.
   across = points.sorted_by(point => point.x)
-  covered = spots.count(spot => {
+  covered = spots_to_cover(doodle).count(spot => {
     from = across.partition_point(point => point.x < spot.x - covering_distance)
     to = across.partition_point(point => point.x <= spot.x + covering_distance)
     across[from..to].any(point => (point - spot).length() <= covering_distance)
@@ -44,12 +41,19 @@ pub fn Fit.of(points: [Point], doodle: Doodle) -> Fit {
   Fit {
     dot_count: points.size,
     dots_on_lines: doodle.touches(points, on_line_distance).count(is_on => is_on),
-    percent_covered: covered / 4,
+    percent_covered: covered / spots_per_percent,
   }
 }
 
-const good_percent = 90
-const rough_percent = 70
+pub const spots_per_percent = 4
+
+// A saved doodle may have been damaged, and have no lines.
+pub fn spots_to_cover(doodle: Doodle) -> List<Point> {
+  if doodle.length() > 0.0 { doodle.even_spots(100 * spots_per_percent) } else { [] }
+}
+
+pub const good_percent = 90
+pub const rough_percent = 70
 
 pub fn Fit.verdict(self) -> Verdict {
   claim (result == :good) == (10 * @dots_on_lines >= 9 * @dot_count and @percent_covered >= 90)
@@ -69,7 +73,7 @@ pub proof fn worse_is_never_praised(fit: Fit, worse: Fit) {
 }
 
 // How much of each measure a picture has to keep when its dots are rounded.
-const kept_percent = 90
+pub const kept_percent = 90
 
 // The verdict alone wouldn't do, since a poor one can't get worse.
 pub fn Fit.can_stand_for(self, saved: Fit) -> Bool {

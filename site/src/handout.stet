@@ -1,11 +1,12 @@
-// The dots that a class sheet hands out, with as few decimals as its pictures allow. The search in
-// rounding.stet only proposes, and what's kept of a picture is decided here.
+// The dots that a class sheet hands out, with as few decimals as its pictures allow. The searches
+// in rounding.stet and refitting.stet only propose, and what's kept of a picture is decided here.
 import ./cloud { Cloud, are_alike, holds_still }
 import ./decimals { Decimals, are_exact, last_digit, more_are_exact, own_decimals }
 import ./dots { Dot }
 import ./fit { Fit, Verdict }
 import ./picture { Exhibit, Picture }
 import ./plane { points_of }
+import ./refitting { refitted }
 import ./rounding { rounded }
 
 // A saved picture, and its dots as the sheet has them.
@@ -109,10 +110,6 @@ fn by_preference(original: Cloud) -> List<Decimals> {
   all.sorted_by(it => (it.x > own.x and it.y > own.y, it.x + it.y))
 }
 
-// A fit that's on the edge of a verdict may keep it by one rounding and not by another. That's
-// mostly so when there are few dots, which is also when another attempt is quick.
-fn attempts_for(dot_count: Size) -> Int { min(1 + 2_000 / dot_count, 12) }
-
 fn render(exhibit: Exhibit, decimals: Decimals) -> Rendering? {
   claim if result is some(rendering) {
     identical(rendering.picture, exhibit.picture)
@@ -123,16 +120,18 @@ fn render(exhibit: Exhibit, decimals: Decimals) -> Rendering? {
       and is_rounding(rendering.cloud, exhibit.picture.dots, decimals)
   }
 
-  picture = exhibit.picture
-  for attempt in 0..attempts_for(picture.dots.size) {
-    cloud = try rounded(exhibit.cloud, decimals, attempt)
-    if is_near(cloud, exhibit.cloud, decimals)
-        and Fit.of(points_of(cloud), picture.doodle).can_stand_for(exhibit.fit) {
-      return Rendering { picture, cloud, verdict: exhibit.fit.verdict() }
-    }
+  var cloud = try rounded(exhibit.cloud, decimals)
+  if not can_hand_out(cloud, exhibit, decimals) {
+    cloud = try refitted(cloud, exhibit, decimals)
+    if not can_hand_out(cloud, exhibit, decimals) { return none }
   }
 
-  none
+  Rendering { picture: exhibit.picture, cloud, verdict: exhibit.fit.verdict() }
+}
+
+fn can_hand_out(cloud: Cloud, exhibit: Exhibit, decimals: Decimals) -> Bool {
+  is_near(cloud, exhibit.cloud, decimals)
+    and Fit.of(points_of(cloud), exhibit.picture.doodle).can_stand_for(exhibit.fit)
 }
 
 fn is_near(cloud: Cloud, saved: Cloud, decimals: Decimals) -> Bool {

@@ -25,16 +25,14 @@ type Choice { index: Size, is_x: Bool, other: Coordinate, from_halfway: F64 }
 
 type Search { dots: List<Dot> = [], choices: List<Choice> = [], rng: Rng }
 
-// Returns none if no way was found. Each attempt after the 0th starts a little differently, and the
-// same arguments always give the same dots.
-pub fn rounded(cloud: Cloud, decimals: Decimals, attempt: Int) -> Cloud? {
+// Returns none if no way was found. The same arguments always give the same dots.
+pub fn rounded(cloud: Cloud, decimals: Decimals) -> Cloud? {
   digit_x = last_digit(cloud.scales.x, decimals.x)
   digit_y = last_digit(cloud.scales.y, decimals.y)
-  var search = Search { rng: random.new(attempt) }
+  var search = Search { rng: random.new(0) }
   for dot in cloud.dots {
-    tipping_point = if attempt == 0 { 0.5 } else { 0.3 + 0.4 * search.rng.float() }
-    x = search.first_side(dot.x, digit_x, tipping_point, is_x: true)
-    y = search.first_side(dot.y, digit_y, tipping_point, is_x: false)
+    x = search.first_side(dot.x, digit_x, is_x: true)
+    y = search.first_side(dot.y, digit_y, is_x: false)
     search.dots.push(Dot { x, y })
   }
 
@@ -43,7 +41,7 @@ pub fn rounded(cloud: Cloud, decimals: Decimals, attempt: Int) -> Cloud? {
 
 // A spreadsheet's floats may take a mean of exactly 7.055 either way, so no rounding may put one on
 // a half. If it's there already, that may be the only mean that so few decimals can have.
-fn accepted(cloud: Cloud, dots: [Dot]) -> Cloud? {
+pub fn accepted(cloud: Cloud, dots: [Dot]) -> Cloud? {
   kept = try cloud.rearranged(dots)
   (before, after) = (means_on_a_half(cloud), means_on_a_half(kept))
   if (after.0 and not before.0) or (after.1 and not before.1) { none } else { kept }
@@ -58,19 +56,13 @@ fn means_on_a_half(cloud: Cloud) -> (Bool, Bool) {
 }
 
 // Rounds a number of the next dot, and notes its other side if it has one on the grid.
-fn Search.first_side(
-  edit self,
-  number: Coordinate,
-  digit: Int,
-  tipping_point: F64,
-  is_x: Bool,
-) -> Coordinate {
+fn Search.first_side(edit self, number: Coordinate, digit: Int, is_x: Bool) -> Coordinate {
   rest = number.floor_mod(digit)
   if rest == 0 { return number }
   below = Coordinate.of(number - rest) else return number - rest + digit
   above = Coordinate.of(number - rest + digit) else return below
   share = F64(rest) / F64(digit)
-  (side, other) = if share < tipping_point { (below, above) } else { (above, below) }
+  (side, other) = if share < 0.5 { (below, above) } else { (above, below) }
   @choices.push(Choice { index: @dots.size, is_x, other, from_halfway: (share - 0.5).abs() })
   side
 }

@@ -100,7 +100,10 @@ pub fn stop_early() {
 fn finish(doodle: Doodle, ending: Ending) {
   picture = Picture {
     id: page.uuid(),
-    title: unused_title(sketchpad.sketch.title else "My doodle", title => @pictures.any(other => other.title == title)),
+    title: unused_title(
+      sketchpad.sketch.title else "My doodle",
+      title => @pictures.any(other => other.title == title),
+    ),
     made_at: Clock.now(),
     scales: @cloud.scales,
     dots: @cloud.dots,
