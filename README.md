@@ -55,9 +55,13 @@ The class sheet:
 - Shuffle keeps the same entries, and never leaves their order as it was. That it's random is only tested.
 - Each entry that's still in the gallery has one panel, in its own place and with its own title, verdict and dots. A hidden panel offers none of those three to the screen, nor its quartiles. That nothing else on the page gives them away is only tested.
 - Each panel has the data's number of dots and five figures, and they're right for its own dots. Its quartiles are QUARTILE.INC's of those dots, rounded as a mean is.
-- The original's panel has the data's numbers. A picture's panel has rounded numbers, each less than one of its last digit from the saved one, and keeps the picture's verdict. Each rounding is checked, and the proof is that the check is right. It doesn't say that the picture still looks the same, and one with a poor fit can lose its shape.
+- The original's panel has the data's numbers. A picture's panel has rounded numbers, each less than one of its last digit from the saved one, and keeps the picture's verdict. It has at least nine tenths as many dots on the lines as the picture, and at least nine tenths of its percentage covered. Each rounding is checked, and the proof is that the check is right. Taking those two measures is only tested.
 - In each column, all panels have the same number of decimals, which is enough to write their numbers exactly.
-- A column's own decimals are worked out correctly, as the fewest that write all of the data's numbers in it. It isn't proved that the file has them wherever it can, and sometimes it doesn't (see REVIEWS.md).
+- A column's own decimals are worked out correctly, as the fewest that write all of the data's numbers in it. It isn't proved that the file has them wherever it can, and the search can miss a way.
+
+The list of data:
+
+- Each set has an entry, and no two entries have the same text. How they're numbered is only tested.
 
 Keeping and forgetting, by Stet's experimental model of a page:
 
@@ -76,6 +80,8 @@ The proofs say nothing of code that crashes or never ends. They assume that meas
 **Only tested**
 
 - That pasted numbers are read correctly, that the largest don't overflow, and that the figures are written out and drawn as they were worked out. One test downloads the dots while they move, and checks the display with separate arithmetic.
+- That each pasted row of numbers becomes one dot or the paste is refused, and that a refusal gives the true reason.
+- That pasting onto the page gives what pasting into the empty field gives, with Chromium's own Ctrl+V too, and that it never replaces unplotted pairs without a yes.
 - That moves are small, and that the dots arrive or give up.
 - That the doodle is shifted and stretched to suit the figures.
 - The fit's measurements, which are compared with a plain version.
@@ -84,7 +90,7 @@ The proofs say nothing of code that crashes or never ends. They assume that meas
 - That the grid leaves the dots room, and that the reason given for a poor fit is the true one.
 - Each verdict's headline, flag and explanation. Its color is read from the style sheet, and not from the screen.
 - That using a class sheet changes no data, picture or dots, that its axes reach every dot, and that it follows deletions, reloads and other tabs. One test compares the page with a plain list of panels, and another works out every number under a panel from the file.
-- That the file has a column's own decimals wherever it can. The search is compared with trying every rounding of up to eleven dots, but only for keeping the figures, and not the verdict.
+- That the file has a column's own decimals wherever it can. The search is compared with trying every rounding of up to thirteen dots, for the figures and the fit, and misses one of those sets. Larger sets are only tried where a rounding is known.
 - How the file's numbers are written, that Shuffle, hiding and a reload don't change them, the note about decimals, and the cutting of names.
 - Drawing, the gallery, saving, what's left out on paper, and the layout on a phone.
 
@@ -96,6 +102,7 @@ A printout's colors and page breaks have no test. They were checked by eye in Ch
 - There can be 3 to 2,000 pairs, of numbers that round to less than a trillion, and both columns have to vary enough for their spreads to show. A column is rounded to twelve digits of its largest number, and to at most twelve decimals. If it varies, but its spread doesn't show in those, the refusal names it and says that its numbers differ too little for the digits that are kept.
 - A dot can't have more than twelve digits either, so a column gives up as many as two more decimals where the dots could need the room. It keeps those that the dots need to move, and any that were given within three places of the figures' last digit, so sums such as 9876543210.12 can't go beyond ten billion. If the doodle does, or a spread is under 250 of a dot's last digit, a fit that isn't good is put down to that, and the report says to paste shorter numbers.
 - The report says that there aren't enough dots only if they'd leave too much bare when spaced evenly along the doodle.
+- However it's pasted, each row of numbers becomes exactly one dot, or the paste is refused.
 - Pasting onto the page opens the dialog, with just what pasting into its empty field would give. If other unplotted pairs are waiting, it asks before replacing them, and a no leaves them as they were. The two are never joined.
 - The first row is a heading if it has two cells, and neither is empty or a number. A cell that's a number but for a currency or percent sign, brackets around it, spaces or marks between its thousands isn't a name, so a first row with $120, 12% or 1 200 is refused, as any other would be. "Pay ($)", "2019/20" and "%" are names. A heading of plain numbers, such as 2019 and 2020, is read as a pair.
 - A pasted column name can have 40 bytes, which is 40 plain letters, or fewer with accents or in other scripts. A longer one is cut there, and "…" is added. Names that were saved earlier stay as they are.
@@ -108,7 +115,7 @@ A printout's colors and page breaks have no test. They were checked by eye in Ch
 - Each set of figures has its own gallery, since a morph between two sets would change them. Two sets of data share one only if they also have as many dots, with as many decimals.
 - The dots stop when they arrive, when they get no nearer, or after about ten seconds. A morph then ends on the saved dots exactly.
 - Stop here saves the dots as they are, with their verdict. Choosing something else while they creep saves nothing.
-- The doodle that was changed last, in any tab, is kept for the next visit, though its Undo steps aren't. Pairs that haven't been plotted yet are kept until their tab is closed.
+- The doodle that was changed last, in any tab, is kept for the next visit, though its Undo steps aren't. Pairs that haven't been plotted yet are kept until their tab is closed, or they're replaced after a yes.
 - Saving a picture saves its data again, if that had been forgotten or couldn't be saved before.
 - Only the five figures are kept, and there are no bounds, so a coaxed exam score can go over 100.
 - Freehand drawing takes a pointer. With a keyboard, borrow a shape or type a word.
