@@ -31,6 +31,8 @@ main {
 .masthead p { margin: 0; color: var(--muted-foreground); }
 
 h2 { margin: 0; font-size: 1.2rem; }
+/* A question's detail is pulled up into its heading's margin. */
+dialog.confirm h2 { margin-bottom: 1rem; }
 
 .step button:not(.primary, .ghost, .plain) { box-shadow: inset 0 0 0 1px light-dark(#0b728533, #ffffff14); }
 
