@@ -1,6 +1,7 @@
 // Pasting onto the page, without pressing Paste your own.
 import random
 import test_tabs { BrowserTab, css }
+import ./helpers { test_pairs }
 import ./page_helpers { open_page, shown_figures }
 
 with test_tabs
@@ -33,6 +34,14 @@ test "pairs that the browser pastes onto the page are there once" {
   expect tab.value("Pairs") == text and reading(tab) == "Found 5 pairs: {title}."
   tab.click("Plot them")
   expect shown_figures(tab) == ["3.00", "4.60", "1.58", "2.19", "0.866"]
+}
+
+test "the most pairs that there's room for can be pasted onto the page" {
+  set_time_limit(2m)
+  tab = open_page()
+  copy_text(tab, test_pairs(count: 2_000))
+  tab.press("ctrl+v")
+  expect reading(tab) == "Found 2,000 pairs: y by x."
 }
 
 // What the dialog holds and says after a paste. It's then emptied and closed.
