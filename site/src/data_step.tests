@@ -258,3 +258,51 @@ test "sets that would have the same entry in the list are numbered, there alone"
     tab.click("Close")
   }
 }
+
+test "rows that are typed under a spreadsheet's heading are plotted" {
+  tab = open_page()
+  tab.paste(css("h1"), "Town\tPay\n" + each("1,500\n2,400\n3,100", "1 500\n2\t400\n3\t100"))
+  expect tab.texts(css(".reading")) == ["Found 3 pairs: Pay by Town."]
+  tab.click("Plot them")
+  expect shown_figures(tab) == ["2.00", "333.33", "1.00", "208.17", "-0.961"]
+}
+
+test "each refusal has its own words, and leaves nothing to plot" {
+  (pairs, message) = each(
+    ("1,2\n3,4", "It takes at least 3 pairs, and this has 2."),
+    ("1,2\n3,5\n".repeat(1_000) + "4,4", "There’s room for 2,000 pairs, and this has 2,001."),
+    ("1,2\n3,4\n5,1000000000000", "Line 3 has a number of a trillion or more. Try larger units."),
+    (
+      "1,2\n3,4,5\n6,7",
+      "Line 2 should have just two numbers, like 3.5, 72. Separate each pair in the same way.",
+    ),
+    (
+      "1.200;3,5\n1.500;2,5\n950;7",
+      "On line 1, “1.200” could be read in two ways. Write all decimals with the same mark, and thousands with none.",
+    ),
+  )
+  tab = open_page()
+  tab.paste(css("h1"), pairs)
+  expect tab.texts(css(".reading")) == [message] and tab.is_disabled("Plot them")
+}
+
+test "a set is only forgotten after a yes, and those after it are then numbered afresh" {
+  set_time_limit(2m)
+  tab = open_page()
+  sample_figures = shown_figures(tab)
+  for pairs in ["1,2\n2,4\n3,5", "1,9\n2,4\n3,1", "1,7\n2,9\n3,2"] { plot_pairs(tab, pairs) }
+  entries: List<Text> = ["y by x (3)", "y by x 2 (3)", "y by x 3 (3)"]
+  expect tab.texts(css("option"))[4..] == entries
+  tab.type("Data", "4")
+  make_picture(tab, "Star")
+  tab.click("Forget this data")
+  tab.click("Cancel")
+  expect tab.texts(css("option"))[4..] == entries and tile_titles(tab) == ["Original", "Star"]
+
+  tab.click("Forget this data")
+  tab.click("Forget")
+  expect shown_figures(tab) == sample_figures and not tab.is_visible("Forget this data")
+  expect tab.texts(css("option"))[4..] == ["y by x (3)", "y by x 2 (3)"]
+  tab.type("Data", "4")
+  expect download(tab).lines()[1] == "1.00000,9.00000"
+}

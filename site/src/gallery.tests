@@ -2,6 +2,7 @@ import test_tabs { BrowserTab, becomes_true, css, wait }
 import ./page_helpers {
   headline, let_dots_settle, make_picture, open_page, plot_pairs, shown_figures, tile, tile_titles,
 }
+import ./sheet_helpers { delete }
 
 with test_tabs
 
@@ -36,6 +37,15 @@ test "the gallery is in the order that it was made, whatever the titles" {
   expect tile_titles(tab) == ["Original", "Star", "Boat", "Heart"]
 }
 
+test "a new picture takes the first title that's free, even a deleted one's" {
+  set_time_limit(2m)
+  tab = open_page()
+  for _ in 0..2 { make_picture(tab, "Star") }
+  delete(tab, "Star")
+  for _ in 0..2 { make_picture(tab, "Star") }
+  expect tile_titles(tab) == ["Original", "Star 2", "Star", "Star 3"]
+}
+
 test "Play all goes round the gallery, until something else is chosen" {
   set_time_limit(2m)
   tab = open_page()
@@ -50,6 +60,18 @@ test "Play all goes round the gallery, until something else is chosen" {
   tab.click(tile("Target"))
   wait(10s)
   expect current_title(tab) == "Target" and tab.is_visible("Play all")
+}
+
+test "Pause lets the morph that's under way finish, and begins no other" {
+  set_time_limit(2m)
+  tab = open_page()
+  for stencil in ["Star", "Heart"] { make_picture(tab, stencil) }
+  tab.click("Play all")
+  wait(500ms)
+  tab.click("Pause")
+  expect headline(tab) == "Morphing…" and tab.is_visible("Play all")
+  always(() => current_title(tab) == "Original", () => wait(20s))
+  expect headline(tab) == "The original data"
 }
 
 test "a picture can be renamed, deleted and brought back" {

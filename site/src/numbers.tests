@@ -17,6 +17,14 @@ test "the table and the download have the dots' numbers" {
     == ["2 2.50000 -10.00000", "3 3.00000 9.00000", "1 1.00000 50.00000"]
 }
 
+test "the download guards a name that could run as a formula, and not a negative number" {
+  tab = open_page()
+  plot_pairs(tab, "=1+1\tPay, gross\n-1\t50\n2.5\t-10\n3\t9")
+  expect download(tab).lines()
+    == [`"'=1+1","Pay, gross"`, "-1.00000,50.00000", "2.50000,-10.00000", "3.00000,9.00000"]
+  expect tab.downloads().last()?.name == "dots.csv"
+}
+
 test "a spreadsheet agrees with the display while coaxing, after it and during a morph" {
   set_time_limit(2m)
   tab = open_page()

@@ -190,6 +190,12 @@ test "rows may be indented with a tab" {
     == ["1.00000 2.00000", "2.00000 4.00000", "3.00000 5.00000"]
 }
 
+test "a heading's tab makes an empty cell of an indent, but not one number of 1,500" {
+  expect read_pairs("Town\tPay\n1,500\n2,400\n3,100").dots.size == 3
+  expect read_pairs("Town\tPay\n1,500\n2\t400\n3\t100") fails Problem.not_a_pair(2)
+  expect read_pairs("Town\tPay\n\t1 500\n2\t400\n3\t100") fails Problem.not_a_pair(2)
+}
+
 test "a decimal comma isn't taken to mark thousands" {
   text = each("1,200;1\n2,500;2\n3,100;7\n4, 5", "0\t0\n1,2E0\t1\n2,5E0\t2\n4\t5")
   expect pairs(text).has("2.50000 2.00000")

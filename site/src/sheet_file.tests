@@ -177,6 +177,36 @@ test "marks out of 20 stay whole, though few of their roundings keep a good fit"
   expect download_sheet(tab) == file
 }
 
+// For each column, the sum of k times its k-th number.
+fn weighted_sums(rows: [Text]) -> (F64, F64) {
+  pairs = pairs_in(rows)
+  weighted = List.filled_by(pairs.size, i => pairs[i] * F64(i + 1))
+  (weighted.sum(pair => pair.x), weighted.sum(pair => pair.y))
+}
+
+// Tutors have handed out such files, so each search has to go on giving the very same dots.
+test "the search that keeps the figures gives the rows that it always has" {
+  set_time_limit(2m)
+  tab = open_page()
+  _ = open_sheet(tab, pairs_made_by(60, (a, b) => "{150 + a % 41},{50 + b % 51}"), "Heart")
+  file = download_sheet(tab)
+  expect rows_for(file, "A")[..3] == ["187,82", "175,63", "155,67"]
+  rows = rows_for(file, "B")
+  expect rows.size == 60 and rows[..3] == ["191,81", "170,53", "155,75"]
+  expect spreadsheet_figures("x,y\n{rows.join("\n")}")
+    == ["172.77", "74.40", "11.67", "14.07", "0.021"]
+  expect weighted_sums(rows) == (316_179.0, 137_030.0)
+}
+
+test "the search that keeps the fit gives the rows that it always has" {
+  set_time_limit(2m)
+  tab = open_page()
+  _ = open_sheet(tab, pairs_made_by(150, (a, b) => "{a % 21},{b % 21}"), "Star")
+  rows = rows_for(download_sheet(tab), "B")
+  expect rows.size == 150 and rows[..3] == ["18,12", "3,0", "16,2"] and rows.last() == "9,23"
+  expect weighted_sums(rows) == (113_274.0, 114_771.0)
+}
+
 test "a column that needs more decimals has them in every row, and only the screen says so" {
   set_time_limit(2m)
   pairs = "Rating,Age\n{whole_pairs(100, 1.5, 12.0)}"
