@@ -1,7 +1,7 @@
 import test_tabs { css, wait }
 import ./page_helpers {
   color_at, dot_green, download, headline, let_dots_settle, make_picture, open_page, plot_pairs,
-  shown_figures, tile_titles,
+  shown_figures, tile_titles, undo_button,
 }
 
 with test_tabs
@@ -84,7 +84,7 @@ test "undoing a picture's deletion brings it back, though its data has been forg
   tab.click("Delete")
   tab.click("Forget this data")
   tab.click("Forget")
-  tab.click(css(".toast button", text: "Undo"))
+  tab.click(undo_button)
   expect tab.count(css("option")) == 5
   tab.type("Data", "4")
   expect tile_titles(tab) == ["Original", "Star"]

@@ -1,8 +1,8 @@
 import test_tabs { BrowserTab, becomes_true, css, wait }
 import ./page_helpers {
-  headline, let_dots_settle, make_picture, open_page, plot_pairs, shown_figures, tile, tile_titles,
+  delete, headline, let_dots_settle, make_picture, open_page, plot_pairs, shown_figures, tile,
+  tile_titles, undo_button,
 }
-import ./sheet_helpers { delete }
 
 with test_tabs
 
@@ -86,7 +86,7 @@ test "a picture can be renamed, deleted and brought back" {
   expect headline(tab) == "Valentine: good fit"
   tab.click("Delete")
   expect tile_titles(tab) == ["Original"] and current_title(tab) == "Original"
-  tab.click(css(".toast button", text: "Undo"))
+  tab.click(undo_button)
   tab.reload()
   expect tile_titles(tab) == ["Original", "Valentine"]
 }
@@ -116,7 +116,7 @@ test "a name that's given in one tab isn't lost by deleting and undoing in anoth
   one.press("enter")
   expect becomes_true(2s, () => tile_titles(other) == ["Original", "Polaris"])
   other.click("Delete")
-  other.click(css(".toast button", text: "Undo"))
+  other.click(undo_button)
   expect tile_titles(other) == ["Original", "Polaris"]
 }
 

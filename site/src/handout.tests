@@ -1,5 +1,5 @@
 import ./doodle { Doodle }
-import ./helpers { cloud_of, coaxed_picture, pairs_made_by, sample_cloud, test_pairs, whole_pairs }
+import ./helpers { cloud_of, coaxed, pairs_made_by, sample_cloud, test_pairs, whole_pairs }
 import ./stencils { Stencil }
 
 fn decimals_of(original: Cloud, pictures: [Picture]) -> (Int, Int) {
@@ -7,10 +7,8 @@ fn decimals_of(original: Cloud, pictures: [Picture]) -> (Int, Int) {
   (decimals.x, decimals.y)
 }
 
-fn fit_of(cloud: Cloud, picture: Picture) -> Fit { Fit.of(points_of(cloud), picture.doodle) }
-
 fn every_stencil(original: Cloud) -> List<Picture> {
-  Stencil.all.map(stencil => coaxed_picture(original, stencil))
+  Stencil.all.map(stencil => coaxed(original, stencil).picture)
 }
 
 test "every stencil can be handed out with the own decimals of any large sample" {
@@ -30,12 +28,12 @@ test "marks stay whole, though most of their roundings would spoil a picture" {
   (count, marks, stencil) =
     each((150, 21, Stencil.star), (150, 26, Stencil.cat), (500, 21, Stencil.dolphin))
   original = cloud_of(pairs_made_by(count, (a, b) => "{a % marks},{b % marks}"))
-  expect decimals_of(original, [coaxed_picture(original, stencil)]) == (0, 0)
+  expect decimals_of(original, [coaxed(original, stencil).picture]) == (0, 0)
 }
 
 test "a rough or a poor fit costs no decimals, and keeps its verdict" {
   original = cloud_of(test_pairs(count: each(30, 50)))
-  picture = coaxed_picture(original, :dolphin)
+  picture = coaxed(original, :dolphin).picture
   handout = Handout.of(original, [picture])
   expect handout.decimals == Decimals { x: 4, y: 4 }
   expect handout.renderings[0].verdict == if original.dots.size == 30 { :poor } else { :rough }
@@ -45,7 +43,7 @@ test "a column gets another decimal if its own would spoil a picture, and the ot
   (spread_x, spread_y, expected) =
     each((1.5, 15.0, (1, 0)), (15.0, 1.5, (0, 1)), (1.5, 1.5, (1, 1)))
   original = cloud_of(whole_pairs(150, spread_x, spread_y))
-  star = coaxed_picture(original, :star)
+  star = coaxed(original, :star).picture
   expect decimals_of(original, [star]) == expected
 
   // The same dots have no verdict to lose without their doodle.
@@ -54,7 +52,7 @@ test "a column gets another decimal if its own would spoil a picture, and the ot
 
 test "a column gets another decimal if its own can't keep one picture's figures" {
   original = sample_cloud(3)
-  (dolphin, heart) = (coaxed_picture(original, :dolphin), coaxed_picture(original, :heart))
+  (dolphin, heart) = (coaxed(original, :dolphin).picture, coaxed(original, :heart).picture)
   expect decimals_of(original, [dolphin]) == (1, 2)
 
   // Without their doodles, they have only their figures to keep.
@@ -100,11 +98,10 @@ test "any data can be handed out, with its pictures' figures, verdicts and shape
   (power_x, power_y) = each((0, 0), (-2, 3), (7, -9))
   pairs = drawn + [(0, 0), (1, 9), (9, 3)]
   original = cloud_of(pairs.map(((x, y)) => "{x}e{power_x} {y}e{power_y}").join("\n"))
-  picture = coaxed_picture(original, stencil)
-  saved = picture.cloud(original) else panic("coaxing keeps the figures")
-  cloud = Handout.of(original, [picture]).renderings[0].cloud
+  saved = coaxed(original, stencil)
+  cloud = Handout.of(original, [saved.picture]).renderings[0].cloud
   expect cloud.figures == original.figures
-  (before, after) = (fit_of(saved, picture), fit_of(cloud, picture))
+  (before, after) = (saved.fit, Fit.of(points_of(cloud), saved.picture.doodle))
   expect after.verdict() == before.verdict()
   expect 10 * after.dots_on_lines >= 9 * before.dots_on_lines
   expect 10 * after.percent_covered >= 9 * before.percent_covered

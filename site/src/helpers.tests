@@ -1,8 +1,9 @@
 import random
 import ./cloud { Cloud }
+import ./doodle { Doodle }
 import ./dots { decimal_text }
 import ./pasting { read_pairs }
-import ./picture { Picture }
+import ./picture { Ending, Exhibit, Picture }
 import ./samples { samples }
 import ./stage { Stage }
 import ./stencils { Stencil }
@@ -37,19 +38,32 @@ pub fn whole_pairs(count: Int, spread_x: F64, spread_y: F64, seed: Int = 0) -> T
     .join("\n")
 }
 
-pub fn coaxed_picture(original: Cloud, stencil: Stencil) -> Picture {
-  var stage = Stage(original)
-  stage.coax(stencil.doodle(), true)
-  loop {
-    doodle = stage.advance(0.05) else continue
-    return Picture {
-      id: stencil.name,
-      title: stencil.title,
-      made_at: Moment.from_ms(Int(stencil)),
-      scales: original.scales,
-      dots: stage.cloud.dots,
-      doodle,
-      ending: :leaning,
-    }
+// A picture of these dots just as they are, with no doodle.
+pub fn picture_of(cloud: Cloud, id: Str = "1", title: Str = "Untitled") -> Picture {
+  Picture {
+    id,
+    title,
+    made_at: Moment.epoch(),
+    scales: cloud.scales,
+    dots: cloud.dots,
+    doodle: Doodle {},
+    ending: :leaning,
   }
+}
+
+pub fn coax_to_the_end(edit stage: Stage, drawn: Doodle, may_lean: Bool = true) -> Exhibit {
+  stage.coax(drawn, may_lean)
+  for _ in 0..300 {
+    doodle = stage.advance(0.05) else continue
+    ending: Ending = if may_lean { :leaning } else { :upright }
+    return Picture { ..picture_of(stage.cloud), doodle, ending }.exhibit(stage.original)
+      else panic("coaxing keeps the figures")
+  }
+
+  panic("coaxing takes under 15 seconds")
+}
+
+pub fn coaxed(original: Cloud, stencil: Stencil) -> Exhibit {
+  var stage = Stage(original)
+  coax_to_the_end(edit stage, stencil.doodle())
 }

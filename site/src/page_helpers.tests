@@ -1,5 +1,7 @@
+import json
 import test_tabs { BrowserTab, TestColor, becomes_true, css, open_tab }
 import vectors { vec2 }
+import ./picture { Picture }
 import ./plane { Point }
 
 pub const doodle_yellow = TestColor { r: 255, g: 205, b: 102, a: 255 }
@@ -47,6 +49,19 @@ pub fn make_picture(tab: BrowserTab, stencil: Str) {
 
 pub fn tile(title: Str) -> Text { css(".gallery .title", text: title) }
 pub fn tile_titles(tab: BrowserTab) -> List<Text> { tab.texts(css(".gallery .title")) }
+
+pub fn delete(tab: BrowserTab, title: Str) {
+  tab.click(tile(title))
+  let_dots_settle(tab)
+  tab.click("Delete")
+}
+
+pub const undo_button = css(".toast button", text: "Undo")
+
+// Saves a picture as another tab would.
+pub fn store_picture(tab: BrowserTab, picture: Picture) {
+  tab.store_file("pictures/{picture.id}", json.encode(picture).bytes)
+}
 
 pub fn plot_pairs(tab: BrowserTab, text: Str) {
   tab.click("Paste your own")

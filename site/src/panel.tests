@@ -1,21 +1,11 @@
-import ./doodle { Doodle }
-import ./helpers { cloud_of }
+import ./helpers { cloud_of, picture_of }
 
 // These have the same five figures, and other quartiles.
 const original_pairs = "0,0\n0,3\n3,0\n1,1"
 const mirrored_pairs = "2,2\n2,-1\n-1,2\n1,1"
 
-fn picture_of(id: Str, pairs: Str) -> Picture {
-  cloud = cloud_of(pairs)
-  Picture {
-    id,
-    title: "Picture {id}",
-    made_at: Moment.from_ms(0),
-    scales: cloud.scales,
-    dots: cloud.dots,
-    doodle: Doodle {},
-    ending: :upright,
-  }
+fn numbered_picture(id: Str, pairs: Str) -> Picture {
+  picture_of(cloud_of(pairs), id: id, title: "Picture {id}")
 }
 
 fn panels_for(lineup: Lineup, original: Cloud, gallery: [Picture]) -> List<Panel> {
@@ -29,8 +19,8 @@ fn summary(panel: Panel) -> Text {
 
 test "each panel has its own title, verdict and quartiles, and a deleted picture leaves a gap" {
   panels = panels_for(Lineup.first(["1", "2"]), cloud_of(original_pairs), [
-    picture_of("2", mirrored_pairs),
-    picture_of("3", original_pairs),
+    numbered_picture("2", mirrored_pairs),
+    numbered_picture("3", original_pairs),
   ])
   expect panels.map(summary) == ["A Original, no verdict, 50", "C Picture 2, Poor fit, 150"]
 }
@@ -40,7 +30,7 @@ test "a hidden panel keeps just its letter, its number of dots and its figures" 
   var lineup = Lineup.first(["1"])
   lineup.set_all_hidden(true)
   lineup.reveal_at(1)
-  panels = panels_for(lineup, original, [picture_of("1", mirrored_pairs)])
+  panels = panels_for(lineup, original, [numbered_picture("1", mirrored_pairs)])
   expect panels.map(summary) == ["A is hidden", "B Picture 1, Poor fit, 150"]
   expect panels.all(panel => panel.dot_count == 4 and panel.figures == original.figures)
 }
@@ -52,13 +42,14 @@ test "the axes reach an outlier in any panel, hidden or not" {
   var lineup = Lineup.first(["1"])
   lineup.set_all_hidden(each(false, true))
   expect shared_reach(panels_for(lineup, cloud_of(even), [])) == 2.5
-  expect shared_reach(panels_for(lineup, cloud_of(even), [picture_of("1", spiked)])) > 8.0 / 3.0
+  expect shared_reach(panels_for(lineup, cloud_of(even), [numbered_picture("1", spiked)]))
+    > 8.0 / 3.0
 }
 
 test "the file has hidden dots too, and a name in it can't run as a formula" {
   var lineup = Lineup.first(["1", "2"])
   lineup.set_all_hidden(true)
-  panels = panels_for(lineup, cloud_of(original_pairs), [picture_of("2", mirrored_pairs)])
+  panels = panels_for(lineup, cloud_of(original_pairs), [numbered_picture("2", mirrored_pairs)])
   rows = csv.rows(csv_of(panels, "=1+1", "Pay, gross"), ',')
   expect rows.map(row => row.join("|")) == [
     "set|'=1+1|Pay, gross",

@@ -1,9 +1,8 @@
-import json
 import test_tabs { BrowserTab, css }
 import vectors { vec2 }
 import ./doodle { Doodle, Stroke }
-import ./helpers { cloud_of }
-import ./page_helpers { headline, let_dots_settle, open_page, plot_pairs, tile }
+import ./helpers { cloud_of, picture_of }
+import ./page_helpers { headline, let_dots_settle, open_page, plot_pairs, store_picture, tile }
 import ./picture { Ending }
 import ./plane { Point, points_of }
 
@@ -20,18 +19,14 @@ fn show_picture(on_lines: Int, bare: Int, ending: Ending = :leaning) -> BrowserT
   cloud = cloud_of(ten_pairs)
   places = points_of(cloud)[..on_lines] + List.filled_by(bare, i => vec2(2.2, 2.2 - F64(i)))
   picture = Picture {
-    id: "1",
-    title: "Dashes",
-    made_at: Moment.epoch(),
-    scales: cloud.scales,
-    dots: cloud.dots,
+    ..picture_of(cloud, title: "Dashes"),
     doodle: Doodle { strokes: places.map(dash_at) },
     ending,
   }
 
   tab = open_page()
   plot_pairs(tab, ten_pairs)
-  tab.store_file("pictures/1", json.encode(picture).bytes)
+  store_picture(tab, picture)
   tab.reload()
   tab.click(tile("Dashes"))
   let_dots_settle(tab)

@@ -2,15 +2,11 @@ import ./decimals { own_decimals }
 import ./dots { Scales }
 import ./fit { Fit }
 import ./handout { Handout }
-import ./helpers { cloud_of, coaxed_picture, sample_cloud, whole_pairs }
+import ./helpers { cloud_of, coaxed, sample_cloud, whole_pairs }
 import ./plane { points_of }
 import ./stencils { Stencil }
 
 const whole = Decimals { x: 0, y: 0 }
-
-fn coaxed(original: Cloud, stencil: Stencil) -> Cloud {
-  coaxed_picture(original, stencil).cloud(original) else panic("coaxing keeps the figures")
-}
 
 fn is_rounding(after: Cloud, before: Cloud, digit_x: Int, digit_y: Int) -> Bool {
   after.figures == before.figures
@@ -56,7 +52,7 @@ test "no number is rounded off the edge of the grid" {
 test "pictures of the samples can have their data's decimals" {
   set_time_limit(2m)
   original = sample_cloud(each(0..3))
-  cloud = coaxed(original, each(Stencil.dolphin, :star))
+  cloud = coaxed(original, each(Stencil.dolphin, :star)).cloud
   found = rounded(cloud, own_decimals(original)) else panic("there are plenty of ways")
   expect is_rounding(found, cloud, 1_000, 10_000)
   expect rounded(cloud, own_decimals(original)) == found
@@ -99,7 +95,7 @@ test "for a few dots, the search finds a way just when trying them all does" {
   var answers = Set<Bool>()
   for seed in 0..24 {
     (count, spread) = ([6, 9, 11][seed % 3], [1.5, 3.0, 6.0, 15.0][seed % 4])
-    cloud = coaxed(cloud_of(whole_pairs(count, spread, 4.0, seed: seed)), :star)
+    cloud = coaxed(cloud_of(whole_pairs(count, spread, 4.0, seed: seed)), :star).cloud
     found = rounded(cloud, whole)
     expect (found is not none) == has_a_way(cloud, _ => true)
     _ = answers.add(found is none)
@@ -114,9 +110,8 @@ test "a few dots are handed out whole when some rounding keeps their figures and
   for seed in 0..48 {
     (count, spread) = ([9, 11, 13][seed % 3], [5.0, 7.0, 9.0, 12.0][seed % 4])
     original = cloud_of(whole_pairs(count, spread, 10.0, seed: seed))
-    picture = coaxed_picture(original, Stencil.all[seed / 6])
-    exhibit = picture.exhibit(original) else panic("coaxing keeps the figures")
-    (cloud, fit) = (exhibit.cloud, exhibit.fit)
+    exhibit = coaxed(original, Stencil.all[seed / 6])
+    (picture, cloud, fit) = (exhibit.picture, exhibit.cloud, exhibit.fit)
     is_possible = has_a_way(cloud, way => {
       kept = Fit.of(points_of(way), picture.doodle)
       kept.verdict() == fit.verdict()
@@ -140,7 +135,7 @@ test "a few dots are handed out whole when some rounding keeps their figures and
 
 test "the most dots can be rounded, even where that blurs them enough to widen the spreads" {
   set_time_limit(2m)
-  cloud = coaxed(cloud_of(whole_pairs(2_000, 1.5, 2.0)), :star)
+  cloud = coaxed(cloud_of(whole_pairs(2_000, 1.5, 2.0)), :star).cloud
   found = rounded(cloud, whole) else panic("there are plenty of ways")
   expect is_rounding(found, cloud, 100_000, 100_000)
 }

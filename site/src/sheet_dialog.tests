@@ -1,10 +1,12 @@
 import test_tabs { BrowserTab, becomes_true, css, role }
 import vectors { vec2 }
-import ./page_helpers { download, make_picture, open_page, plot_pairs, spreadsheet_figures }
-import ./pasting { read_pairs }
+import ./helpers { cloud_of }
+import ./page_helpers {
+  delete, download, make_picture, open_page, plot_pairs, spreadsheet_figures, undo_button,
+}
 import ./sheet_helpers {
-  delete, download_sheet, draws, expect_rounding, figures_under, headings, is_ticked, pairs_in,
-  quartiles_under, rows_for, page_with, store_copies, toggle, undo_button,
+  download_sheet, draws, expect_rounding, figures_under, headings, is_ticked, pairs_in,
+  quartiles_under, rows_for, page_with, store_copies, toggle,
 }
 
 with test_tabs
@@ -76,7 +78,7 @@ test "the largest sheet has twelve panels of 2,000 dots, and they're all in the 
   tab = open_page()
   plot_pairs(tab, pairs)
   numbers = download(tab).lines()[1..].map(row => "{row}")
-  store_copies(tab, read_pairs(pairs), 13)
+  store_copies(tab, cloud_of(pairs), 13)
   tab.click("Class sheet")
   toggle(tab, "Copy 2")
   expect not is_ticked(tab, "Copy 2") and tab.count(css(".dots")) == 12

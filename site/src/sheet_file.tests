@@ -3,8 +3,7 @@ import test_tabs { BrowserTab, css }
 import vectors { vec2 }
 import ./dots { decimal_text }
 import ./fit { Fit }
-import ./helpers { cloud_of, coaxed_picture, pairs_made_by, test_pairs, whole_pairs }
-import ./pasting { read_pairs }
+import ./helpers { cloud_of, coaxed, pairs_made_by, test_pairs, whole_pairs }
 import ./page_helpers {
   download, let_dots_settle, make_picture, open_page, plot_pairs, spreadsheet_figures, tile,
 }
@@ -141,8 +140,8 @@ test "a picture in whole numbers still has its panel's figures, and is what the 
 }
 
 // How well a letter's rows fit the doodle, as it's stretched for these pairs.
-fn fit_of(rows: [Text], pairs: Str, stencil: Stencil) -> Fit {
-  Fit.of(points_of(cloud_of(rows.join("\n"))), coaxed_picture(cloud_of(pairs), stencil).doodle)
+fn fit_of_rows(rows: [Text], pairs: Str, stencil: Stencil) -> Fit {
+  Fit.of(points_of(cloud_of(rows.join("\n"))), coaxed(cloud_of(pairs), stencil).picture.doodle)
 }
 
 test "a poor fit keeps its shape, and gets the decimals that that takes" {
@@ -154,7 +153,7 @@ test "a poor fit keeps its shape, and gets the decimals that that takes" {
   expect tab.texts(css(in_panel("B", ".verdict"))) == ["Poor fit"]
   expect figures_under(tab, "B") == ["3.40", "3.00", "1.37", "1.50", "-0.224", "40"]
   rows = rows_for(download_sheet(tab), "B")
-  fit = fit_of(rows, pairs, :star)
+  fit = fit_of_rows(rows, pairs, :star)
   expect fit.dots_on_lines >= 36 and fit.percent_covered >= 63
   expect tab.has_text(css(".tools p"), "In the file, y has 1 decimal, where the data has none.")
 }
@@ -170,7 +169,7 @@ test "marks out of 20 stay whole, though few of their roundings keep a good fit"
   expect_rounding(rows_for(file, "A"), original, [0, 0])
   expect_rounding(rows, star, [0, 0])
   expect spreadsheet_figures("x,y\n{rows.join("\n")}") == ["9.65", "9.95", "5.85", "6.19", "0.060"]
-  expect fit_of(rows, pairs, :star).verdict() == :good and tab.count(css(".verdict")) == 0
+  expect fit_of_rows(rows, pairs, :star).verdict() == :good and tab.count(css(".verdict")) == 0
 
   tab.reload()
   tab.click("Class sheet")
@@ -226,7 +225,7 @@ test "a column that needs more decimals has them in every row, and only the scre
   tab.click("Reveal all")
 
   // Only the pictures that are on the sheet count.
-  store_copies(tab, read_pairs(pairs), 1)
+  store_copies(tab, cloud_of(pairs), 1)
   toggle(tab, "Copy 1")
   toggle(tab, "Star")
   expect_rounding(rows_for(download_sheet(tab), "A"), original, [0, 0])

@@ -1,9 +1,8 @@
-import json
 import test_tabs { BrowserTab, css, role }
 import vectors { vec2 }
-import ./dataset { Dataset }
-import ./doodle { Doodle }
-import ./page_helpers { let_dots_settle, make_picture, open_page, tile }
+import ./cloud { Cloud }
+import ./helpers { picture_of }
+import ./page_helpers { make_picture, open_page, store_picture }
 import ./picture { Picture }
 import ./plane { Point }
 
@@ -16,30 +15,16 @@ pub fn page_with(stencils: [Str]) -> BrowserTab {
   tab
 }
 
-// Saves "Copy 1", "Copy 2" and so on, as another tab would. Each starts at another of the dots.
-pub fn store_copies(tab: BrowserTab, dataset: Dataset, count: Int) {
+// Saves "Copy 1", "Copy 2" and so on. Each starts at another of the dots.
+pub fn store_copies(tab: BrowserTab, cloud: Cloud, count: Int) {
   for number in 1..=count {
-    start = number % dataset.dots.size
-    picture = Picture {
-      id: "copy-{number}",
-      title: "Copy {number}",
+    start = number % cloud.dots.size
+    store_picture(tab, Picture {
+      ..picture_of(cloud, id: "copy-{number}", title: "Copy {number}"),
       made_at: Moment.from_ms(number),
-      scales: dataset.scales,
-      dots: dataset.dots[start..] + dataset.dots[..start],
-      doodle: Doodle {},
-      ending: :upright,
-    }
-
-    tab.store_file("pictures/{picture.id}", json.encode(picture).bytes)
+      dots: cloud.dots[start..] + cloud.dots[..start],
+    })
   }
-}
-
-pub const undo_button = css(".toast button", text: "Undo")
-
-pub fn delete(tab: BrowserTab, title: Str) {
-  tab.click(tile(title))
-  let_dots_settle(tab)
-  tab.click("Delete")
 }
 
 pub fn headings(tab: BrowserTab) -> List<Text> { tab.texts(css(".panel h3")) }

@@ -1,8 +1,8 @@
 // Compares the page with a plain list of panels, which is kept by the ticket's words alone.
 import random
 import test_tabs { BrowserTab, becomes_true, css, wait }
+import ./helpers { sample_cloud }
 import ./page_helpers { download }
-import ./samples { samples }
 import ./sheet_helpers { download_sheet, headings, page_with, pairs_in, store_copies, toggle }
 
 with test_tabs
@@ -52,7 +52,7 @@ fn shuffled(tab: BrowserTab, slips: [Slip], numbers: Str) -> List<Slip> {
 
 fn follow(steps: [Step]) {
   tab = page_with([])
-  store_copies(tab, samples[3], 4)
+  store_copies(tab, sample_cloud(3), 4)
   (numbers, pictures) = (download(tab), List.filled_by(5, number => stored_picture(tab, number)))
   tab.click("Class sheet")
   toggle(tab, "Copy 4")

@@ -1,44 +1,34 @@
 import vectors { vec2 }
-import ./fit { Fit }
-import ./helpers { cloud_of, sample_cloud }
+import ./helpers { cloud_of, coax_to_the_end, sample_cloud }
 import ./stencils { Stencil }
-
-fn coax_to_the_end(edit stage: Stage, drawn: Doodle, may_lean: Bool = true) -> Fit {
-  stage.coax(drawn, may_lean)
-  for _ in 0..300 {
-    if stage.advance(0.05) is some(doodle) { return Fit.of(points_of(stage.cloud), doodle) }
-  }
-
-  panic("coaxing takes under 15 seconds")
-}
 
 test "every stencil is a good fit for every large sample" {
   var stage = Stage(sample_cloud(each(0..3)))
   for stencil in Stencil.all {
-    expect coax_to_the_end(edit stage, stencil.doodle()).verdict() == :good
+    expect coax_to_the_end(edit stage, stencil.doodle()).fit.verdict() == :good
   }
 }
 
 test "eighty dots are enough for a dolphin" {
   var stage = Stage(cloud_of(List.filled_by(80, i => "{i % 10},{i / 10}").join("\n")))
-  expect coax_to_the_end(edit stage, Stencil.dolphin.doodle()).percent_covered >= 98
+  expect coax_to_the_end(edit stage, Stencil.dolphin.doodle()).fit.percent_covered >= 98
 }
 
 test "a spreadsheet's random fractions become a dolphin" {
   fractions = List.filled_by(300, i => "{F64(i * 37 % 101) / 101.0},{F64(i * i % 89) / 89.0}")
   var stage = Stage(cloud_of(fractions.join("\n")))
-  expect coax_to_the_end(edit stage, Stencil.dolphin.doodle()).verdict() == :good
+  expect coax_to_the_end(edit stage, Stencil.dolphin.doodle()).fit.verdict() == :good
 }
 
 test "an upright target can't have a strong correlation, and its fit says so" {
   var stage = Stage(sample_cloud(2))
-  fit = coax_to_the_end(edit stage, Stencil.target.doodle(), may_lean: false)
+  fit = coax_to_the_end(edit stage, Stencil.target.doodle(), may_lean: false).fit
   expect fit.verdict() == :poor and fit.has_strays()
 }
 
 test "dots that have to stay in a line aren't said to fit any stencil" (stencil: Stencil) {
   var stage = Stage(cloud_of(List.filled_by(150, i => "{i},{2 * i}").join("\n")))
-  expect coax_to_the_end(edit stage, stencil.doodle()).verdict() == :poor
+  expect coax_to_the_end(edit stage, stencil.doodle()).fit.verdict() == :poor
 }
 
 test "the doodle moves first, and the dots wait for it" {
@@ -71,13 +61,13 @@ test "a thin cloud of a few dots, most of them in one place, doesn't take too lo
   wedge = Doodle { strokes: [[vec2(1.24, 1.14), vec2(-2.06, -0.7), vec2(-0.6, 1.84)]] }
 
   // The wedge rises and the data falls steeply, which is more than leaning is allowed to make up.
-  expect coax_to_the_end(edit stage, wedge).has_strays()
+  expect coax_to_the_end(edit stage, wedge).fit.has_strays()
 }
 
 test "dots that are nearly in a line don't creep for ever" {
   var stage = Stage(cloud_of("0,0\n1,0\n1,1\n-10,-9"))
   sliver = Doodle { strokes: [[vec2(0.0, -0.02), vec2(0.02, 0.06), vec2(0.0, 0.0)]] }
-  expect coax_to_the_end(edit stage, sliver).verdict() == :poor
+  expect coax_to_the_end(edit stage, sliver).fit.verdict() == :poor
 }
 
 // Lets the dots creep or morph until they rest, and returns how long that took.
