@@ -10,7 +10,7 @@ const anscombe_file = "sheets/5c7b0a3f3deae6cc0c469783387411f440e558ce8a93db473d
 // Saves a sheet whose first place is Copy 1's, and returns the panels that then open.
 fn panels_with_second(entry: Str) -> List<Text> {
   tab = page_with([])
-  store_copies(tab, sample_cloud(3), 2)
+  store_copies(tab, sample_cloud(:anscombe), 2)
   places = [`{"picture":"copy-1"}`, entry].map(it => "\{\"entry\":{it},\"is_hidden\":false}")
   tab.store_file(anscombe_file, "\{\"places\":[{places.join(",")}]}".bytes)
   tab.reload()

@@ -1,7 +1,7 @@
 import test_tabs { css, wait }
 import ./page_helpers {
-  color_at, dot_green, download, headline, let_dots_settle, make_picture, open_page, plot_pairs,
-  shown_figures, tile_titles, undo_button,
+  choose_pasted, choose_sample, color_at, dot_green, download, headline, let_dots_settle,
+  make_picture, open_page, pasted_entries, plot_pairs, shown_figures, tile_titles, undo_button,
 }
 
 with test_tabs
@@ -72,7 +72,7 @@ test "a picture can be found again, though its data wasn't saved when it was mad
   make_picture(tab, "Star")
   tab.reload()
   expect tab.count(css("option")) == 5
-  tab.type("Data", "4")
+  choose_pasted(tab, 0)
   expect tile_titles(tab) == ["Original", "Star"]
 }
 
@@ -86,7 +86,7 @@ test "undoing a picture's deletion brings it back, though its data has been forg
   tab.click("Forget")
   tab.click(undo_button)
   expect tab.count(css("option")) == 5
-  tab.type("Data", "4")
+  choose_pasted(tab, 0)
   expect tile_titles(tab) == ["Original", "Star"]
 }
 
@@ -100,7 +100,7 @@ fn listed_after_damage(sound: Str, damaged: Str) -> List<Text> {
   (before, some(after)) = saved.cut_text(sound) else panic("that's in the text")
   tab.store(:local, "pasted", "{before}{damaged}{after}")
   tab.reload()
-  tab.texts(css("option"))[4..]
+  pasted_entries(tab)
 }
 
 test "a saved number that's too long doesn't take the other data with it" {
@@ -125,7 +125,7 @@ test "whichever part of a saved set is damaged, just that set is left out" {
 test "each set of data has its own gallery, and switching abandons any coaxing" {
   set_time_limit(2m)
   tab = open_page()
-  tab.type("Data", "3")
+  choose_sample(tab, :anscombe)
   expect shown_figures(tab) == ["9.00", "7.50", "3.32", "2.03", "0.816"]
   make_picture(tab, "Dolphin")
   expect headline(tab) == "Dolphin: poor fit" and tab.texts(css(".flag")) == ["Poor fit"]
@@ -137,17 +137,17 @@ test "each set of data has its own gallery, and switching abandons any coaxing" 
   expect reported[1].replace("%", "").to_int() is some(17..=25)
 
   tab.click("Star")
-  tab.type("Data", "0")
+  choose_sample(tab, :sleep)
   wait(10s)
   expect tile_titles(tab) == ["Original"]
-  tab.type("Data", "3")
+  choose_sample(tab, :anscombe)
   expect tile_titles(tab) == ["Original", "Dolphin"]
 }
 
 test "an upright doodle fits a strong correlation poorly, and the advice mends it" {
   set_time_limit(2m)
   tab = open_page()
-  tab.type("Data", "2")
+  choose_sample(tab, :ice_cream)
   tab.click("Lean it to suit the correlation")
   make_picture(tab, "Smile")
   expect headline(tab) == "Smile: poor fit"
@@ -196,7 +196,7 @@ test "data with the same figures shares a gallery, which outlasts forgetting one
   expect tile_titles(tab) == ["Original", "Star"]
   tab.click("Forget this data")
   tab.click("Forget")
-  tab.type("Data", "4")
+  choose_pasted(tab, 0)
   expect tile_titles(tab) == ["Original", "Star"]
 }
 
@@ -212,7 +212,7 @@ test "data in other units has a gallery of its own, though it has the same digit
   tab.click("Forget")
   plot_pairs(tab, three_pairs)
   expect tile_titles(tab) == ["Original"]
-  tab.type("Data", "4")
+  choose_pasted(tab, 0)
   expect tile_titles(tab) == ["Original", "Star"]
 }
 
@@ -248,9 +248,9 @@ test "sets that would have the same entry in the list are numbered, there alone"
   plot_pairs(tab, "1,2\n2,4\n3,5")
   plot_pairs(tab, "1,9\n2,4\n3,1")
   if each(false, true) { tab.reload() }
-  expect tab.texts(css("option"))[4..] == ["y by x (3)", "y by x 2 (3)"]
-  for (choice, first_row) in [("4", "1.00000,2.00000"), ("5", "1.00000,9.00000")] {
-    tab.type("Data", choice)
+  expect pasted_entries(tab) == ["y by x (3)", "y by x 2 (3)"]
+  for index, first_row in ["1.00000,2.00000", "1.00000,9.00000"] {
+    choose_pasted(tab, index)
     expect download(tab).lines()[1] == first_row
     make_picture(tab, "Star")
     tab.click("Class sheet")
@@ -292,17 +292,17 @@ test "a set is only forgotten after a yes, and those after it are then numbered 
   sample_figures = shown_figures(tab)
   for pairs in ["1,2\n2,4\n3,5", "1,9\n2,4\n3,1", "1,7\n2,9\n3,2"] { plot_pairs(tab, pairs) }
   entries: List<Text> = ["y by x (3)", "y by x 2 (3)", "y by x 3 (3)"]
-  expect tab.texts(css("option"))[4..] == entries
-  tab.type("Data", "4")
+  expect pasted_entries(tab) == entries
+  choose_pasted(tab, 0)
   make_picture(tab, "Star")
   tab.click("Forget this data")
   tab.click("Cancel")
-  expect tab.texts(css("option"))[4..] == entries and tile_titles(tab) == ["Original", "Star"]
+  expect pasted_entries(tab) == entries and tile_titles(tab) == ["Original", "Star"]
 
   tab.click("Forget this data")
   tab.click("Forget")
   expect shown_figures(tab) == sample_figures and not tab.is_visible("Forget this data")
-  expect tab.texts(css("option"))[4..] == ["y by x (3)", "y by x 2 (3)"]
-  tab.type("Data", "4")
+  expect pasted_entries(tab) == ["y by x (3)", "y by x 2 (3)"]
+  choose_pasted(tab, 0)
   expect download(tab).lines()[1] == "1.00000,9.00000"
 }

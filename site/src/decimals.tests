@@ -20,7 +20,7 @@ test own_of {
   "999999999999 0 -99999999999" => 0
 }
 
-expect own_decimals(sample_cloud(0)) == Decimals { x: 2, y: 1 }
+expect own_decimals(sample_cloud(:sleep)) == Decimals { x: 2, y: 1 }
 
 test "a number keeps its trailing zeros, and has no needless point or minus" {
   scale = Scale { places: 2, step: 1_000 }

@@ -29,7 +29,7 @@ test "dots that run beside a line fit poorly, though they cover it" {
 }
 
 test "a blob that hasn't been coaxed fits every stencil poorly" (stencil: Stencil) {
-  expect Fit.of(points_of(sample_cloud(0)), stencil.doodle()).verdict() == :poor
+  expect Fit.of(points_of(sample_cloud(:sleep)), stencil.doodle()).verdict() == :poor
 }
 
 test "nothing fits a doodle that has no lines" {

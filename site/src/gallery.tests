@@ -1,7 +1,7 @@
 import test_tabs { BrowserTab, becomes_true, css, wait }
 import ./page_helpers {
-  delete, headline, let_dots_settle, make_picture, open_page, plot_pairs, shown_figures, tile,
-  tile_titles, undo_button,
+  choose_sample, delete, headline, let_dots_settle, make_picture, open_page, plot_pairs,
+  shown_figures, tile, tile_titles, undo_button,
 }
 
 with test_tabs
@@ -31,7 +31,7 @@ test "results outlast a reload, and the figures hold still through a morph" {
 test "the gallery is in the order that it was made, whatever the titles" {
   set_time_limit(2m)
   tab = open_page()
-  tab.type("Data", "3")
+  choose_sample(tab, :anscombe)
   for stencil in ["Star", "Boat", "Heart"] { make_picture(tab, stencil) }
   tab.reload()
   expect tile_titles(tab) == ["Original", "Star", "Boat", "Heart"]
@@ -106,7 +106,7 @@ test "two tabs that coax at the same time each keep their picture" {
 test "a name that's given in one tab isn't lost by deleting and undoing in another" {
   set_time_limit(2m)
   one = open_page()
-  one.type("Data", "3")
+  choose_sample(one, :anscombe)
   make_picture(one, "Star")
   other = open_page()
   other.click(tile("Star"))

@@ -1,5 +1,7 @@
 import ./doodle { Doodle }
-import ./helpers { cloud_of, coaxed, pairs_made_by, sample_cloud, test_pairs, whole_pairs }
+import ./helpers {
+  cloud_of, coaxed, each_large_sample, pairs_made_by, sample_cloud, test_pairs, whole_pairs,
+}
 import ./stencils { Stencil }
 
 fn decimals_of(original: Cloud, pictures: [Picture]) -> (Int, Int) {
@@ -13,7 +15,7 @@ fn every_stencil(original: Cloud) -> List<Picture> {
 
 test "every stencil can be handed out with the own decimals of any large sample" {
   set_time_limit(2m)
-  original = sample_cloud(each(0..3))
+  original = each_large_sample()
   expect decimals_of(original, every_stencil(original)) == (2, 1)
 }
 
@@ -51,7 +53,7 @@ test "a column gets another decimal if its own would spoil a picture, and the ot
 }
 
 test "a column gets another decimal if its own can't keep one picture's figures" {
-  original = sample_cloud(3)
+  original = sample_cloud(:anscombe)
   (dolphin, heart) = (coaxed(original, :dolphin).picture, coaxed(original, :heart).picture)
   expect decimals_of(original, [dolphin]) == (1, 2)
 
@@ -78,7 +80,7 @@ test "there's a note for just the columns that have more than their own decimals
 }
 
 test "the order of the pictures makes no difference to their dots" {
-  original = sample_cloud(3)
+  original = sample_cloud(:anscombe)
   pictures = every_stencil(original)
   expect Handout.of(original, pictures.reversed()).renderings.reversed()
     == Handout.of(original, pictures).renderings

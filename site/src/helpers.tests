@@ -8,9 +8,15 @@ import ./samples { samples }
 import ./stage { Stage }
 import ./stencils { Stencil }
 
-pub fn sample_cloud(index: Int) -> Cloud {
-  samples[index].cloud() else panic("a sample has figures")
+// These are in the order of the list of data, and the page opens on the first.
+pub type Sample = sleep | cars | ice_cream | anscombe
+
+pub fn sample_cloud(sample: Sample) -> Cloud {
+  samples[Int(sample)].cloud() else panic("a sample has figures")
 }
+
+// The test is run once with each sample but Anscombe's eleven dots.
+pub fn each_large_sample() -> Cloud { sample_cloud(each(Sample.sleep, :cars, :ice_cream)) }
 
 pub fn cloud_of(text: Str) -> Cloud {
   dataset = read_pairs(text) catch _ { panic("a test's pairs can be read") }

@@ -19,14 +19,14 @@ fn settle(edit herd: Herd, edit cloud: Cloud) -> F64 {
 }
 
 test "the dots reach the dolphin, and summing them afresh gives the same figures" {
-  var cloud = sample_cloud(0)
+  var cloud = sample_cloud(:sleep)
   var herd = herd_toward(:dolphin, cloud)
   expect settle(edit herd, edit cloud) < 0.03
-  expect sample_cloud(0).rearranged(cloud.dots) is not none
+  expect sample_cloud(:sleep).rearranged(cloud.dots) is not none
 }
 
 test "no move takes a dot farther than a stride" {
-  cloud = sample_cloud(0)
+  cloud = sample_cloud(:sleep)
   plane = Plane.of(cloud)
   var herd = herd_toward(:star, cloud)
   for leader in 0..300 {
@@ -91,7 +91,7 @@ test "the moves of the first round and the last keep to their strides" {
 
 test "dots that can get no nearer give up after half a second's rounds" {
   // They can't all move to the right, since that would move the mean.
-  var cloud = sample_cloud(3)
+  var cloud = sample_cloud(:anscombe)
   var herd = Herd(cloud, points_of(cloud).map(point => point + vec2(1.0, 0.0)))
   expect settle(edit herd, edit cloud).is_near(1.0, 1e-3) and herd.rounds == 30
 }

@@ -1,6 +1,7 @@
 import json
 import test_tabs { BrowserTab, TestColor, becomes_true, css, open_tab }
 import vectors { vec2 }
+import ./helpers { Sample }
 import ./picture { Picture }
 import ./plane { Point }
 
@@ -37,6 +38,12 @@ pub fn open_page() -> BrowserTab {
   tab.set_frame_rate(20)
   tab
 }
+
+pub fn choose_sample(tab: BrowserTab, sample: Sample) { tab.type("Data", "{Int(sample)}") }
+
+// In the list of data, the sets that were pasted come after the samples.
+pub fn choose_pasted(tab: BrowserTab, index: Int) { tab.type("Data", "{Sample.all.size + index}") }
+pub fn pasted_entries(tab: BrowserTab) -> List<Text> { tab.texts(css("option"))[Sample.all.size..] }
 
 pub fn let_dots_settle(tab: BrowserTab) {
   expect becomes_true(20s, () => not headline(tab).ends_with("…"))

@@ -9,10 +9,10 @@ fn reversed_picture(cloud: Cloud) -> Picture {
 }
 
 test "a saved picture only counts if its dots still have the original's figures" {
-  original = sample_cloud(3)
+  original = sample_cloud(:anscombe)
   var picture = reversed_picture(original)
   expect picture.cloud(original)?.dots == picture.dots
-  expect picture.cloud(sample_cloud(0)) is none
+  expect picture.cloud(sample_cloud(:sleep)) is none
   picture.dots[0].x += 100_000
   expect picture.cloud(original) is none
 }
@@ -35,7 +35,7 @@ test "a picture's fit is measured from its own dots and doodle" {
 }
 
 test "a doodle that's been damaged in any way can still be measured" (doodle: Doodle) {
-  original = sample_cloud(3)
+  original = sample_cloud(:anscombe)
   exhibit = Picture { ..reversed_picture(original), doodle }.exhibit(original)
   expect exhibit is some(shown) and (shown.excuse() is none) == (shown.fit.verdict() == :good)
 }

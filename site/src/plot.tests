@@ -1,6 +1,8 @@
 import test_tabs { TestColor, css }
 import ./helpers { cloud_of }
-import ./page_helpers { color_at, dot_green, download, make_picture, open_page, plot_pairs }
+import ./page_helpers {
+  choose_sample, color_at, dot_green, download, make_picture, open_page, plot_pairs,
+}
 
 with test_tabs
 
@@ -34,7 +36,7 @@ test "the dots that the report counts as off the lines are the red ones" {
 test "each thumbnail shows its own dots" {
   set_time_limit(2m)
   tab = open_page()
-  tab.type("Data", "3")
+  choose_sample(tab, :anscombe)
   original = download(tab)
   make_picture(tab, "Heart")
   heart = download(tab)

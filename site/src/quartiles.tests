@@ -10,9 +10,9 @@ fn of_both_columns(cloud: Cloud) -> (List<Int>, List<Int>) {
 }
 
 test "the samples have a spreadsheet's quartiles, and Anscombe's 6.315 rounds up" {
-  expect of_both_columns(sample_cloud(0))
+  expect of_both_columns(sample_cloud(:sleep))
     == ([448, 612, 699, 793, 947], [3470, 5368, 6460, 7405, 9190])
-  expect of_both_columns(sample_cloud(3))
+  expect of_both_columns(sample_cloud(:anscombe))
     == ([400, 650, 900, 1150, 1400], [426, 632, 758, 857, 1084])
 }
 

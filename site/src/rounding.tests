@@ -2,7 +2,7 @@ import ./decimals { own_decimals }
 import ./dots { Scales }
 import ./fit { Fit }
 import ./handout { Handout }
-import ./helpers { cloud_of, coaxed, sample_cloud, whole_pairs }
+import ./helpers { cloud_of, coaxed, each_large_sample, whole_pairs }
 import ./plane { points_of }
 import ./stencils { Stencil }
 
@@ -51,7 +51,7 @@ test "no number is rounded off the edge of the grid" {
 
 test "pictures of the samples can have their data's decimals" {
   set_time_limit(2m)
-  original = sample_cloud(each(0..3))
+  original = each_large_sample()
   cloud = coaxed(original, each(Stencil.dolphin, :star)).cloud
   found = rounded(cloud, own_decimals(original)) else panic("there are plenty of ways")
   expect is_rounding(found, cloud, 1_000, 10_000)

@@ -93,7 +93,7 @@ test "two tabs take turns at one sheet, and neither undoes the other's work" {
 test "dots creep on behind the sheet, whatever is pressed, and their picture is listed unticked" {
   set_time_limit(2m)
   tab = open_page()
-  store_copies(tab, sample_cloud(0), 2)
+  store_copies(tab, sample_cloud(:sleep), 2)
   tab.click("Cat")
   wait(1.5s)
   expect headline(tab) == "Creeping…"
@@ -109,7 +109,7 @@ test "dots creep on behind the sheet, whatever is pressed, and their picture is 
 
 test "a thirteenth tick is refused with the reason, until there's room" {
   tab = page_with([])
-  store_copies(tab, sample_cloud(3), 13)
+  store_copies(tab, sample_cloud(:anscombe), 13)
   tab.click("Class sheet")
   full = headings(tab)
   expect full.size == 12 and full[..2] == ["A Original", "B Copy 3"] and full[11] == "L Copy 13"
@@ -154,7 +154,7 @@ test "data that shares a gallery has its own sheet, which is forgotten along wit
 test "clicking at random on a sheet doesn't break it" {
   set_time_limit(3m)
   tab = page_with([])
-  store_copies(tab, sample_cloud(3), 13)
+  store_copies(tab, sample_cloud(:anscombe), 13)
   tab.click("Class sheet")
   tab.set_frame_rate(10)
   tab.run_random_steps(40)

@@ -2,14 +2,14 @@ import test_tabs { BrowserTab, css, role }
 import vectors { vec2 }
 import ./cloud { Cloud }
 import ./helpers { picture_of }
-import ./page_helpers { make_picture, open_page, store_picture }
+import ./page_helpers { choose_sample, make_picture, open_page, store_picture }
 import ./picture { Picture }
 import ./plane { Point }
 
 // Anscombe's eleven dots are the quickest to coax.
 pub fn page_with(stencils: [Str]) -> BrowserTab {
   tab = open_page()
-  tab.type("Data", "3")
+  choose_sample(tab, :anscombe)
   for stencil in stencils { make_picture(tab, stencil) }
 
   tab

@@ -52,7 +52,7 @@ fn shuffled(tab: BrowserTab, slips: [Slip], numbers: Str) -> List<Slip> {
 
 fn follow(steps: [Step]) {
   tab = page_with([])
-  store_copies(tab, sample_cloud(3), 4)
+  store_copies(tab, sample_cloud(:anscombe), 4)
   (numbers, pictures) = (download(tab), List.filled_by(5, number => stored_picture(tab, number)))
   tab.click("Class sheet")
   toggle(tab, "Copy 4")

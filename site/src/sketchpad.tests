@@ -1,6 +1,6 @@
 import test_tabs { BrowserTab, css, open_tab, wait }
 import ./page_helpers {
-  color_at, doodle_yellow, draw, let_dots_settle, open_page, pixel_at, plot_pairs,
+  choose_sample, color_at, doodle_yellow, draw, let_dots_settle, open_page, pixel_at, plot_pairs,
 }
 
 with test_tabs
@@ -53,7 +53,7 @@ test "a doodle that was drawn over an outlier can be brought back" {
 
 // The far dash gets none of Anscombe's eleven dots, so the plot widens to show it.
 fn make_wide_picture(tab: BrowserTab) {
-  tab.type("Data", "3")
+  choose_sample(tab, :anscombe)
   draw(tab, [(-2.0, -2.0), (-1.0, -2.0), (-1.0, -1.0), (-2.0, -1.0), (-2.0, -2.0)])
   draw(tab, [(2.0, 2.0), (2.1, 2.1)])
   tab.click("Coax the dots")
@@ -74,7 +74,7 @@ test "strokes and taps stay where they were drawn, whatever was on the plot and 
   set_time_limit(2m)
   tab = open_page()
   match Backdrop.all[each(0..3)] {
-    :sample => tab.type("Data", "1")
+    :sample => choose_sample(tab, :cars)
     :outlier => plot_pairs(tab, with_outlier)
     :wide_picture => make_wide_picture(tab)
   }
@@ -83,7 +83,7 @@ test "strokes and taps stay where they were drawn, whatever was on the plot and 
   draw(tab, [(-0.5, -0.9)])
   places = [(-0.85, 0.7), (0.85, 0.7), (-0.56, -0.9), (-0.44, -0.9)]
   expect places.all(((x, y)) => color_at(tab, x, y) == doodle_yellow)
-  tab.type("Data", "0")
+  choose_sample(tab, :sleep)
   expect places.all(((x, y)) => color_at(tab, x, y) == doodle_yellow)
 
   // The shifting and stretching starts from there too.
@@ -142,7 +142,7 @@ test "however the doodle was last changed, a reload shows it as it was" {
   }
 
   // This stops any coaxing, and lays the doodle over the dots again.
-  tab.type("Data", "3")
+  choose_sample(tab, :anscombe)
   changed = lines_shown(tab)
   tab.reload()
   expect lines_shown(tab) == changed and changed != before

@@ -1,9 +1,9 @@
 import vectors { vec2 }
-import ./helpers { cloud_of, coax_to_the_end, sample_cloud }
+import ./helpers { cloud_of, coax_to_the_end, each_large_sample, sample_cloud }
 import ./stencils { Stencil }
 
 test "every stencil is a good fit for every large sample" {
-  var stage = Stage(sample_cloud(each(0..3)))
+  var stage = Stage(each_large_sample())
   for stencil in Stencil.all {
     expect coax_to_the_end(edit stage, stencil.doodle()).fit.verdict() == :good
   }
@@ -21,7 +21,7 @@ test "a spreadsheet's random fractions become a dolphin" {
 }
 
 test "an upright target can't have a strong correlation, and its fit says so" {
-  var stage = Stage(sample_cloud(2))
+  var stage = Stage(sample_cloud(:ice_cream))
   fit = coax_to_the_end(edit stage, Stencil.target.doodle(), may_lean: false).fit
   expect fit.verdict() == :poor and fit.has_strays()
 }
@@ -32,7 +32,7 @@ test "dots that have to stay in a line aren't said to fit any stencil" (stencil:
 }
 
 test "the doodle moves first, and the dots wait for it" {
-  var stage = Stage(sample_cloud(0))
+  var stage = Stage(sample_cloud(:sleep))
   drawn = Stencil.star.doodle()
   stage.coax(drawn, true)
   expect stage.doodle() == drawn
@@ -41,7 +41,7 @@ test "the doodle moves first, and the dots wait for it" {
 }
 
 test "a morph keeps the figures in every frame, and ends on its target without a jump" {
-  var stage = Stage(sample_cloud(each(0, 3)))
+  var stage = Stage(sample_cloud(each(:sleep, :anscombe)))
   _ = coax_to_the_end(edit stage, Stencil.star.doodle())
   original = copy stage.original
   stage.morph_to(original)
