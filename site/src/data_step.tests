@@ -1,7 +1,7 @@
 import test_tabs { css, wait }
 import ./page_helpers {
-  choose_pasted, choose_sample, color_at, dot_green, download, headline, let_dots_settle,
-  make_picture, open_page, pasted_entries, plot_pairs, shown_figures, tile_titles, undo_button,
+  choose_pasted, choose_sample, color_at, dot_green, download, make_picture, open_page,
+  pasted_entries, plot_pairs, shown_figures, tile_titles, undo_button,
 }
 
 with test_tabs
@@ -128,49 +128,12 @@ test "each set of data has its own gallery, and switching abandons any coaxing" 
   choose_sample(tab, :anscombe)
   expect shown_figures(tab) == ["9.00", "7.50", "3.32", "2.03", "0.816"]
   make_picture(tab, "Dolphin")
-  expect headline(tab) == "Dolphin: poor fit" and tab.texts(css(".flag")) == ["Poor fit"]
-  expect tab.is_visible("There aren’t enough dots for so much line.")
-
-  // Each of the 11 dots covers at least 0.24 of an outline that's about 14 long.
-  reported = tab.texts(css(".report b"))
-  expect reported[0] == "11 of 11"
-  expect reported[1].replace("%", "").to_int() is some(17..=25)
-
   tab.click("Star")
   choose_sample(tab, :sleep)
   wait(10s)
   expect tile_titles(tab) == ["Original"]
   choose_sample(tab, :anscombe)
   expect tile_titles(tab) == ["Original", "Dolphin"]
-}
-
-test "an upright doodle fits a strong correlation poorly, and the advice mends it" {
-  set_time_limit(2m)
-  tab = open_page()
-  choose_sample(tab, :ice_cream)
-  tab.click("Lean it to suit the correlation")
-  make_picture(tab, "Smile")
-  expect headline(tab) == "Smile: poor fit"
-  expect tab.has_text(css(".report"), "Letting the doodle lean may help.")
-  tab.click("Lean it to suit the correlation")
-  tab.click("Coax the dots")
-  let_dots_settle(tab)
-  expect headline(tab) == "Smile 2: good fit"
-}
-
-test "the figures aren't blamed if long decimals hold the dots back, and the advice mends it" {
-  set_time_limit(2m)
-  tab = open_page()
-
-  // Sums that take all twelve digits to get near ten billion, with their cents, can't go beyond it.
-  sums = List.filled_by(300, i => (F64(i * 37 % 101) * 1e10 / 101.0, F64(i * i % 89) * 1e10 / 89.0))
-  plot_pairs(tab, sums.map(((x, y)) => "{x.to_fixed(2)},{y.to_fixed(2)}").join("\n"))
-  make_picture(tab, "Dolphin")
-  expect headline(tab) == "Dolphin: poor fit"
-  expect tab.is_visible("The dots would need more digits. Paste shorter numbers.")
-  plot_pairs(tab, sums.map(((x, y)) => "{x.to_fixed(0)},{y.to_fixed(0)}").join("\n"))
-  make_picture(tab, "Dolphin")
-  expect headline(tab) == "Dolphin: good fit"
 }
 
 test "forgetting pasted data deletes its pictures" {
@@ -214,19 +177,6 @@ test "data in other units has a gallery of its own, though it has the same digit
   expect tile_titles(tab) == ["Original"]
   choose_pasted(tab, 0)
   expect tile_titles(tab) == ["Original", "Star"]
-}
-
-test "the most dots that there's room for become a dolphin" {
-  set_time_limit(3m)
-  tab = open_page()
-  plot_pairs(
-    tab,
-    List.filled_by(2_000, i => "{i * 37 % 101}.123456789,{i * i % 89}.987654321").join("\n"),
-  )
-  figures = shown_figures(tab)
-  tab.click("Coax the dots")
-  let_dots_settle(tab)
-  expect tab.texts(css(".report b")) == ["2,000 of 2,000", "100%"] and shown_figures(tab) == figures
 }
 
 test "a column that varies too little is told from one that doesn't vary" {

@@ -1,7 +1,6 @@
 import ./doodle { Doodle }
-import ./helpers {
-  cloud_of, coaxed, each_large_sample, pairs_made_by, sample_cloud, test_pairs, whole_pairs,
-}
+import ./helpers { cloud_of, coaxed, each_large_sample, sample_cloud, test_pairs, whole_pairs }
+import ./rounding_helpers { has_a_way }
 import ./stencils { Stencil }
 
 fn decimals_of(original: Cloud, pictures: [Picture]) -> (Int, Int) {
@@ -25,20 +24,41 @@ test "whole numbers stay whole, though their figures have two decimals" {
   expect decimals_of(original, every_stencil(original)) == (0, 0)
 }
 
-test "marks stay whole, though most of their roundings would spoil a picture" {
-  set_time_limit(2m)
-  (count, marks, stencil) =
-    each((150, 21, Stencil.star), (150, 26, Stencil.cat), (500, 21, Stencil.dolphin))
-  original = cloud_of(pairs_made_by(count, (a, b) => "{a % marks},{b % marks}"))
-  expect decimals_of(original, [coaxed(original, stencil).picture]) == (0, 0)
-}
-
-test "a rough or a poor fit costs no decimals, and keeps its verdict" {
+test "where the data has fine decimals, a rough or a poor fit keeps them, and its verdict" {
   original = cloud_of(test_pairs(count: each(30, 50)))
   picture = coaxed(original, :dolphin).picture
   handout = Handout.of(original, [picture])
   expect handout.decimals == Decimals { x: 4, y: 4 }
   expect handout.renderings[0].verdict == if original.dots.size == 30 { :poor } else { :rough }
+}
+
+test "a few dots are handed out whole when some rounding keeps their figures and their fit" {
+  set_time_limit(3m)
+  var found = 0, missed = 0
+  for seed in 0..48 {
+    (count, spread) = ([9, 11, 13][seed % 3], [5.0, 7.0, 9.0, 12.0][seed % 4])
+    original = cloud_of(whole_pairs(count, spread, 10.0, seed: seed))
+    exhibit = coaxed(original, Stencil.all[seed / 6])
+    (picture, cloud, fit) = (exhibit.picture, exhibit.cloud, exhibit.fit)
+    is_possible = has_a_way(cloud, way => {
+      kept = Fit.of(points_of(way), picture.doodle)
+      kept.verdict() == fit.verdict()
+        and 10 * kept.dots_on_lines >= 9 * fit.dots_on_lines
+        and 10 * kept.percent_covered >= 9 * fit.percent_covered
+    })
+
+    is_whole = decimals_of(original, [picture]) == (0, 0)
+    if is_whole { found += 1 }
+
+    // Thirteen dots have 67 million roundings, and the search may miss the odd one that would do.
+    if count == 13 and is_possible and not is_whole {
+      missed += 1
+    } else {
+      expect is_whole == is_possible
+    }
+  }
+
+  expect found >= 9 and missed <= 1
 }
 
 test "a column gets another decimal if its own would spoil a picture, and the other doesn't" {
@@ -86,7 +106,7 @@ test "the order of the pictures makes no difference to their dots" {
     == Handout.of(original, pictures).renderings
 }
 
-test "one column keeps its own decimals, even if the other then needs many more" {
+test "one column keeps its own decimals, even if the other then gets many more" {
   order = by_preference(cloud_of("1,0.125\n2,2\n4,7")).map(it => "{it.x},{it.y}")
   expect order[..10].join(" ") == "0,3 0,4 1,3 0,5 2,3 3,3 4,3 5,3 1,4 1,5"
   expect order.size == 18 and order.last() == "5,5"

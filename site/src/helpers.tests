@@ -23,7 +23,7 @@ pub fn cloud_of(text: Str) -> Cloud {
   dataset.cloud() else panic("what was read has figures")
 }
 
-// The ticket's test pairs are made from two whole numbers for each row.
+// Makes each row from two whole numbers below about a thousand, which look random and never change.
 pub fn pairs_made_by(count: Int, row: fn(Int, Int) -> Text) -> Text {
   List.filled_by(count, i => row(37 * (i + 1) * (i + 1) % 1009, 389 * (i + 1) % 997)).join("\n")
 }

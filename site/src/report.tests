@@ -2,7 +2,10 @@ import test_tabs { BrowserTab, css }
 import vectors { vec2 }
 import ./doodle { Doodle, Stroke }
 import ./helpers { cloud_of, picture_of }
-import ./page_helpers { headline, let_dots_settle, open_page, plot_pairs, store_picture, tile }
+import ./page_helpers {
+  choose_sample, headline, let_dots_settle, make_picture, open_page, plot_pairs, store_picture,
+  tile,
+}
 import ./picture { Ending }
 import ./plane { Point, points_of }
 
@@ -77,6 +80,49 @@ test "a fit that isn't good says what went wrong" {
     (9, 2, Ending.stopped_early, "The dots were stopped before they had settled."),
   )
   expect show_picture(on_lines, bare, ending).texts(css(".report p"))[1] == excuse
+}
+
+test "eleven dots are said to be too few for a dolphin" {
+  set_time_limit(2m)
+  tab = open_page()
+  choose_sample(tab, :anscombe)
+  make_picture(tab, "Dolphin")
+  expect headline(tab) == "Dolphin: poor fit" and tab.texts(css(".flag")) == ["Poor fit"]
+  expect tab.is_visible("There aren’t enough dots for so much line.")
+
+  // Each of the 11 dots covers at least 0.24 of an outline that's about 14 long.
+  reported = tab.texts(css(".report b"))
+  expect reported[0] == "11 of 11"
+  expect reported[1].replace("%", "").to_int() is some(17..=25)
+}
+
+test "an upright doodle fits a strong correlation poorly, and the advice mends it" {
+  set_time_limit(2m)
+  tab = open_page()
+  choose_sample(tab, :ice_cream)
+  tab.click("Lean it to suit the correlation")
+  make_picture(tab, "Smile")
+  expect headline(tab) == "Smile: poor fit"
+  expect tab.has_text(css(".report"), "Letting the doodle lean may help.")
+  tab.click("Lean it to suit the correlation")
+  tab.click("Coax the dots")
+  let_dots_settle(tab)
+  expect headline(tab) == "Smile 2: good fit"
+}
+
+test "the figures aren't blamed if long decimals hold the dots back, and the advice mends it" {
+  set_time_limit(2m)
+  tab = open_page()
+
+  // Sums that take all twelve digits to get near ten billion, with their cents, can't go beyond it.
+  sums = List.filled_by(300, i => (F64(i * 37 % 101) * 1e10 / 101.0, F64(i * i % 89) * 1e10 / 89.0))
+  plot_pairs(tab, sums.map(((x, y)) => "{x.to_fixed(2)},{y.to_fixed(2)}").join("\n"))
+  make_picture(tab, "Dolphin")
+  expect headline(tab) == "Dolphin: poor fit"
+  expect tab.is_visible("The dots would need more digits. Paste shorter numbers.")
+  plot_pairs(tab, sums.map(((x, y)) => "{x.to_fixed(0)},{y.to_fixed(0)}").join("\n"))
+  make_picture(tab, "Dolphin")
+  expect headline(tab) == "Dolphin: good fit"
 }
 
 test "a verdict is only shown while the dots are in its picture" {

@@ -1,9 +1,6 @@
 import ./decimals { own_decimals }
-import ./dots { Scales }
-import ./fit { Fit }
-import ./handout { Handout }
 import ./helpers { cloud_of, coaxed, each_large_sample, whole_pairs }
-import ./plane { points_of }
+import ./rounding_helpers { has_a_way }
 import ./stencils { Stencil }
 
 const whole = Decimals { x: 0, y: 0 }
@@ -58,38 +55,6 @@ test "pictures of the samples can have their data's decimals" {
   expect rounded(cloud, own_decimals(original)) == found
 }
 
-// Every way to round a column to whole numbers that keeps its mean and spread.
-fn ways_for(column: [Coordinate], cloud: Cloud, is_x: Bool) -> List<List<Coordinate>> {
-  scale = if is_x { cloud.scales.x } else { cloud.scales.y }
-  wanted = if is_x {
-    (cloud.figures.mean_x, cloud.figures.spread_x)
-  } else {
-    (cloud.figures.mean_y, cloud.figures.spread_y)
-  }
-
-  one = 10.pow(scale.decimals())
-  var ways = List<List<Coordinate>>()
-  for bits in 0..(1 << column.size) {
-    way: List<Coordinate> = List.filled_by(column.size, i => {
-      one * (if (bits >> i) & 1 == 1 { column[i].ceil_div(one) } else { column[i].floor_div(one) })
-    })
-
-    twice =
-      Cloud.of(way.map(it => Dot { x: it, y: it }), Scales { x: scale, y: scale }) else continue
-    if (twice.figures.mean_x, twice.figures.spread_x) == wanted { ways.push(way) }
-  }
-
-  ways
-}
-
-fn has_a_way(cloud: Cloud, is_wanted: fn(Cloud) -> Bool) -> Bool {
-  ys = ways_for(cloud.dots.map(dot => dot.y), cloud, false)
-  ways_for(cloud.dots.map(dot => dot.x), cloud, true).any(x => ys.any(y => {
-    cloud.rearranged(List.filled_by(x.size, i => Dot { x: x[i], y: y[i] })) is some(way)
-      and is_wanted(way)
-  }))
-}
-
 test "for a few dots, the search finds a way just when trying them all does" {
   set_time_limit(2m)
   var answers = Set<Bool>()
@@ -102,35 +67,6 @@ test "for a few dots, the search finds a way just when trying them all does" {
   }
 
   expect answers.size == 2
-}
-
-test "a few dots are handed out whole when some rounding keeps their figures and their fit" {
-  set_time_limit(3m)
-  var found = 0, missed = 0
-  for seed in 0..48 {
-    (count, spread) = ([9, 11, 13][seed % 3], [5.0, 7.0, 9.0, 12.0][seed % 4])
-    original = cloud_of(whole_pairs(count, spread, 10.0, seed: seed))
-    exhibit = coaxed(original, Stencil.all[seed / 6])
-    (picture, cloud, fit) = (exhibit.picture, exhibit.cloud, exhibit.fit)
-    is_possible = has_a_way(cloud, way => {
-      kept = Fit.of(points_of(way), picture.doodle)
-      kept.verdict() == fit.verdict()
-        and 10 * kept.dots_on_lines >= 9 * fit.dots_on_lines
-        and 10 * kept.percent_covered >= 9 * fit.percent_covered
-    })
-
-    is_whole = Handout.of(original, [picture]).decimals == whole
-    if is_whole { found += 1 }
-
-    // Thirteen dots have 67 million roundings, and the search may miss the odd one that would do.
-    if count == 13 and is_possible and not is_whole {
-      missed += 1
-    } else {
-      expect is_whole == is_possible
-    }
-  }
-
-  expect found >= 9 and missed <= 1
 }
 
 test "the most dots can be rounded, even where that blurs them enough to widen the spreads" {

@@ -206,7 +206,7 @@ test "the search that keeps the fit gives the rows that it always has" {
   expect weighted_sums(rows) == (113_274.0, 114_771.0)
 }
 
-test "a column that needs more decimals has them in every row, and only the screen says so" {
+test "a column that gets more decimals has them in every row, and only the screen says so" {
   set_time_limit(2m)
   pairs = "Rating,Age\n{whole_pairs(100, 1.5, 12.0)}"
   note = "In the file, Rating has 1 decimal, where the data has none."

@@ -1,4 +1,4 @@
-// Compares the page with a plain list of panels, which is kept by the ticket's words alone.
+// Compares the page with a plain list of panels, which follows README.md's rules alone.
 import random
 import test_tabs { BrowserTab, becomes_true, css, wait }
 import ./helpers { sample_cloud }

@@ -1,7 +1,7 @@
 import test_tabs { css, wait }
 import ./page_helpers {
   color_at, doodle_yellow, dot_green, download, draw, headline, let_dots_settle, open_page,
-  shown_figures, tile, tile_titles,
+  plot_pairs, shown_figures, tile, tile_titles,
 }
 
 with test_tabs
@@ -115,4 +115,17 @@ test "drawing on a result starts a new doodle, unless the old one is brought bac
   if is_brought_back { tab.click("Back to my last doodle") }
   draw(tab, [(2.3, -1.0), (2.3, 1.0)])
   expect (color_at(tab, 0.5, 2.3) == doodle_yellow) == is_brought_back
+}
+
+test "the most dots that there's room for become a dolphin" {
+  set_time_limit(3m)
+  tab = open_page()
+  plot_pairs(
+    tab,
+    List.filled_by(2_000, i => "{i * 37 % 101}.123456789,{i * i % 89}.987654321").join("\n"),
+  )
+  figures = shown_figures(tab)
+  tab.click("Coax the dots")
+  let_dots_settle(tab)
+  expect tab.texts(css(".report b")) == ["2,000 of 2,000", "100%"] and shown_figures(tab) == figures
 }
