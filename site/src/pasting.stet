@@ -2,8 +2,8 @@
 import csv
 import unicode
 import ./dataset { Dataset }
-import ./digits { places_for }
-import ./dots { Coordinate, Dot, Scale, Scales, fine_grid, max_coordinate, max_dots, min_dots }
+import ./dots { Dot, Scales, max_coordinate, max_dots, min_dots }
+import ./grid { on_grid, scale_for }
 
 pub type Problem =
   | not_a_pair(line_number: Int)
@@ -218,41 +218,4 @@ fn read_number(cell: Str, line_number: Int, has_decimal_commas: Bool) -> F64 fai
     else fail Problem.not_a_number(line_number, cell.first_bytes(max_quoted_bytes))
   if number.abs().round() > F64(max_coordinate) { fail Problem.too_large(line_number) }
   number
-}
-
-// The grid keeps every decimal that was given, and three more than the figures show so that the
-// dots can move finely. It has fewer only if twelve digits wouldn't hold the largest number, or
-// wouldn't leave the dots room to move outward.
-fn scale_for(numbers: [F64]) -> Scale {
-  largest = numbers.map(number => number.abs()).max() else 0.0
-  var room = 12
-  while not fits(largest, room) { room -= 1 }
-
-  places = places_for(numbers.map(number => on_grid(number, room)), room)
-  var decimals = min(places + 3, room)
-  while decimals < room and not keeps_all(numbers, decimals) { decimals += 1 }
-
-  // While the figures hold still, no dot can get more than √n spreads from the mean.
-  count = F64(numbers.size)
-  mean = numbers.sum() / count
-  spread = (numbers.sum(number => (number - mean).powi(2)) / (count - 1.0)).sqrt()
-  while decimals > places and not fits(mean.abs() + count.sqrt() * spread, decimals) {
-    could_change_figures = decimals <= places + 3 and not keeps_all(numbers, decimals - 1)
-    if could_change_figures or shifted(spread, decimals - 1) < F64(fine_grid) { break }
-    decimals -= 1
-  }
-
-  Scale { places, step: 10.pow(decimals - places) }
-}
-
-fn fits(number: F64, decimals: Int) -> Bool { shifted(number, decimals) <= F64(max_coordinate) }
-
-fn keeps_all(numbers: [F64], decimals: Int) -> Bool {
-  numbers.all(number => number.round_to(decimals) == number)
-}
-
-fn shifted(number: F64, decimals: Int) -> F64 { (number * 10.0.powi(decimals)).round() }
-
-fn on_grid(number: F64, decimals: Int) -> Coordinate {
-  shifted(number, decimals).to_int() else panic("the scale was chosen to fit")
 }

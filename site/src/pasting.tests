@@ -1,18 +1,4 @@
-import vectors { vec2 }
-import ./dots { decimal_text }
-import ./plane { Plane }
-
-fn pairs(text: Str) -> List<Text> fails Problem {
-  dataset = read_pairs(text)
-  dataset.dots.map(dot => {
-    "{dataset.scales.x.coordinate_text(dot.x)} {dataset.scales.y.coordinate_text(dot.y)}"
-  })
-}
-
-fn figures(text: Str) -> List<Text>? fails Problem {
-  cloud = try read_pairs(text).cloud()
-  cloud.figures.texts(cloud.scales)
-}
+import ./paste_helpers { numbers_in, pairs }
 
 test "pairs may be written in any of the usual ways" {
   text = each(
@@ -71,50 +57,6 @@ test "commas mark thousands unless one of them can't" {
   expect pairs("1,200\t1\n15,000\t2\n0,125\t5")[0] == "1.20000 1.00000"
 }
 
-test "the figures have digits to suit the size of the spread" {
-  expect figures("0.001 10000\n0.002 30000\n0.003 20000")
-    == ["0.00200", "20000", "0.00100", "10000", "0.500"]
-}
-
-// The spread that's displayed for a column, whose numbers are separated by spaces.
-fn shown_spread(column: Str) -> Text? fails Problem {
-  lines = column.words().list().map(word => "{word} {word}")
-  shown = try (figures(lines.join("\n")) catch :too_little_spread(_) { none })
-  expect shown[2] == shown[3]
-  shown[2]
-}
-
-test shown_spread {
-  "0.3 1.3 2.3"                            => "1.00"
-  "0 0.999999 1.999998"                    => "1.000"
-  "0.1 0.2 0.3"                            => "0.100"
-  "0 0.099999 0.199998"                    => "0.1000"
-  "0 999.999 1999.998"                     => "1000.00"
-  "0.3 1000.3 2000.3"                      => "1000"
-  // The figures have no more decimals than a column keeps.
-  "1e-12 2e-12 3e-12"                      => "0.000000000001"
-  "9999999997 9999999998 9999999999"       => "1.00"
-  "99999999997 99999999998 99999999999"    => "1.0"
-  "999999999997 999999999998 999999999999" => "1"
-  // This spread would show as 0.
-  "1e11 1e11 1e11 1e11 100000000001"       => none
-}
-
-test "the decimals change just at a power of ten, wherever the column lies" (middle: i32) {
-  // These count millionths. Three evenly spaced numbers have their spacing as their spread.
-  (edge, places_below, places_from) = each(
-    (1_000, 6, 5),
-    (100_000, 4, 3),
-    (1_000_000, 3, 2),
-    (10_000_000, 2, 2),
-    (1_000_000_000, 2, 0),
-  )
-  for (spread, places) in [(edge - 1, places_below), (edge, places_from), (edge + 1, places_from)] {
-    lines = [-1, 0, 1].map(side => "{decimal_text(middle + side * spread, 6)} {side}")
-    expect read_pairs(lines.join("\n")).scales.x.places == places
-  }
-}
-
 test "columns are told to vary just when one of them has the same number throughout" (
   whole: i32,
   tails: [Bool; 3],
@@ -148,16 +90,6 @@ test "a number can be anything that rounds to less than a trillion" {
   expect pairs("999999999999.4 1\n-999999999999.4 2\n0 4")[..2]
     == ["999999999999 1.00000", "-999999999999 2.00000"]
   expect read_pairs("1 2\n3 4\n999999999999.5 1") fails Problem.too_large(3)
-}
-
-test "long decimals are kept, up to twelve digits" {
-  expect pairs("1.23456789 0.333333333333333\n5 20\n9 7")[0] == "1.23456789 0.3333333333"
-  expect pairs("0.0123456789016 1\n0.05 2\n0.09 4")[0] == "0.012345678902 1.00000"
-}
-
-test "no decimal is given up for room if the figures or the dots' moves need it" {
-  expect pairs("9999999999.99 1\n0.01 2\n5 4")[0] == "9999999999.99 1.00000"
-  expect pairs("999999999 1\n999999999 2\n999999996 4")[0] == "999999999.000 1.00000"
 }
 
 test "each mistake is reported with its line" {
@@ -218,16 +150,6 @@ test "any text is read or refused, without a panic" (text: Text) {
   _ = read_pairs("{text}\n1,2\n{text},4\n5,7") catch _ { return }
 }
 
-test "the dots are the numbers that were given" (thousandths: List<(i32, i32)>) {
-  given = [(0.0, 0.0), (1.0, 1.0), (2.0, 0.0)]
-    + thousandths.map(((x, y)) => (F64(x) / 1000.0, F64(y) / 1000.0))
-  found = pairs(given.map(((x, y)) => "{x} {y}").join("\n"))
-  expect found.size == given.size
-  for i, (x, y) in given {
-    expect found[i].words().list().map(word => word.to_float()) == [some(x), some(y)]
-  }
-}
-
 // How a spreadsheet writes its rows in one part of the world.
 type Style { separator: Str, decimal_mark: Str, thousands_mark: Str = "" }
 
@@ -250,10 +172,6 @@ fn Style.cell(self, thousandths: Int) -> Text {
 }
 
 fn Style.line(self, x: Int, y: Int) -> Text { "{@cell(x)}{@separator}{@cell(y)}" }
-
-fn numbers_in(dataset: Dataset) -> List<(F64, F64)> {
-  dataset.dots.map(dot => (dataset.scales.x.value(dot.x), dataset.scales.y.value(dot.y)))
-}
 
 test "a row that lacks one of its numbers is refused, however the other is written" (
   thousandths: i32,
@@ -372,29 +290,4 @@ test "any names that a spreadsheet writes are read back" (x: [Piece; 2], y: [Pie
 
   dataset = read_pairs(writer.take_text())
   expect [dataset.x_name, dataset.y_name] == names
-}
-
-test "the grid has room for wherever the figures would let a dot go" (
-  drawn: List<i16>,
-  copies: u8,
-) {
-  // These are long fractions of up to a million, or whole numbers of up to ten billion.
-  (size, is_whole) = each((0.001, false), (1.0, false), (1e6, false), (1e9, true), (1e10, true))
-  shares = (drawn + [0, 32_000]).map(number => F64(number) / 32_771.0)
-  given = List.filled_by(min(shares.size * (2 + copies / 16), max_dots), i => {
-    number = shares[i % shares.size] * size
-    if is_whole { number.round() } else { number }
-  })
-
-  dataset = read_pairs(given.map(number => "{number}\t{-number}").join("\n"))
-  plane = Plane.of(dataset.cloud() else panic("what was read has figures"))
-
-  // One of n dots can be nearly √n spreads from the mean.
-  farthest = F64(given.size).sqrt() - 0.5
-  for side in [farthest, -farthest] { expect plane.dot(vec2(side, side)) is not none }
-
-  // That costs none of a whole number's digits, and leaves any other with ten.
-  for i, (x, _) in numbers_in(dataset) {
-    expect x.is_near(given[i], if is_whole { 0.0 } else { max(size * 5.1e-11, 5.1e-13) })
-  }
 }
