@@ -1,5 +1,6 @@
 import ./dots { decimal_text }
-import ./pasting { Problem, read_pairs }
+import ./paste_problem { Problem }
+import ./pasting { read_pairs }
 
 fn figures(text: Str) -> List<Text>? fails Problem {
   cloud = try read_pairs(text).cloud()

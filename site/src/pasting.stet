@@ -4,36 +4,12 @@ import unicode
 import ./dataset { Dataset }
 import ./dots { Dot, Scales, max_coordinate, max_dots, min_dots }
 import ./grid { on_grid, scale_for }
-
-pub type Problem =
-  | not_a_pair(line_number: Int)
-  | not_a_number(line_number: Int, cell: Text)
-  | unclear(line_number: Int, cell: Text)
-  | too_large(line_number: Int)
-  | too_few(Int)
-  | too_many(Int)
-  | no_spread
-  | too_little_spread(name: Text)
-
-pub fn Problem.message(self) -> Text {
-  match self {
-    :not_a_pair(line) =>
-      "Line {line} should have just two numbers, like 3.5, 72. Separate each pair in the same way."
-    :not_a_number(line, cell) => "On line {line}, “{cell}” isn’t a number."
-    :unclear(line, cell) => "On line {line}, “{cell}” could be read in two ways. "
-      + "Write all decimals with the same mark, and thousands with none."
-    :too_large(line) => "Line {line} has a number of a trillion or more. Try larger units."
-    :too_few(count) => "It takes at least {min_dots} pairs, and this has {count}."
-    :too_many(count) =>
-      "There’s room for {max_dots.with_commas()} pairs, and this has {count.with_commas()}."
-    :no_spread => "Both columns have to vary, or there’s no correlation to hold still."
-    :too_little_spread(name) =>
-      "The numbers for {name} differ too little for the digits that are kept. "
-        + "Try taking the same amount off each, or smaller units."
-  }
+import ./numerals {
+  Comma, could_be_number, has_decimal_comma, is_in_thousands, parse_number, significant_digits,
+  without_brackets,
 }
+import ./paste_problem { Problem }
 
-const max_quoted_bytes = 40
 const max_name_bytes = 40
 
 // A line is split at the first of these that it has.
@@ -59,18 +35,19 @@ pub fn read_pairs(text: Str) -> Dataset fails Problem {
 
   // Files are separated by semicolons in places where the comma is the decimal point.
   has_decimal_commas = rows.any(row => row.separator == ';' or row.cells.any(has_decimal_comma))
+  comma: Comma = if has_decimal_commas { :decimals } else { :thousands }
 
   // Among such rows, a line of just 1,500 is one number beside an empty cell.
   has_tabs_or_semicolons = rows.any(row => row.separator is some('\t' | ';'))
 
   var xs = List<F64>(), ys = List<F64>()
   for row in rows {
-    is_one_number = has_tabs_or_semicolons and parse_number(row.text, false) is not none
+    is_one_number = has_tabs_or_semicolons and parse_number(row.text, :thousands) is not none
     is_one_cell = has_tabbed_columns and row.had_tab and row.separator != '\t'
     if is_one_number or is_one_cell { fail Problem.not_a_pair(row.line_number) }
     [x, y] = row.cells else fail Problem.not_a_pair(row.line_number)
-    xs.push(read_number(x, row.line_number, has_decimal_commas))
-    ys.push(read_number(y, row.line_number, has_decimal_commas))
+    xs.push(read_number(x, row.line_number, comma))
+    ys.push(read_number(y, row.line_number, comma))
   }
 
   if has_decimal_commas { refuse_unclear_marks(rows) }
@@ -92,11 +69,6 @@ pub fn read_pairs(text: Str) -> Dataset fails Problem {
 fn varies(rows: [Row], column: Size, numbers: [F64]) -> Bool {
   numbers.min() != numbers.max()
     or Set.of(rows.map(row => significant_digits(row.cells[column]))).size > 1
-}
-
-fn significant_digits(cell: Str) -> Text {
-  digits = unicode.split_where(cell.lower_ascii().cut('e').0, char => not char.is_digit()).join("")
-  unicode.trim_where(digits, char => char == '0')
 }
 
 // Whether x could be plotted against itself.
@@ -137,13 +109,8 @@ fn split_cells(line: Str, separator: csv.Separator?) -> List<Text> {
   rows.flatten().map(cell => "{unicode.trim(cell)}")
 }
 
-// Takes the brackets off (1, 2), but not off (cm), (kg).
-fn without_brackets(line: Str) -> Str? {
-  inside = try line.strip_prefix("(")?.strip_suffix(")")
-  if inside.cut('(').0.has(')') { none } else { inside }
-}
-
-// The first row names the columns if neither of its cells could be a number.
+// The first row names the columns if neither of its cells could be a number. One that can't be
+// read has to be refused, since taking it for a name would lose a pair.
 fn take_heading(edit rows: List<Row>) -> (Text, Text)? {
   first = try rows.first()
 
@@ -156,41 +123,8 @@ fn take_heading(edit rows: List<Row>) -> (Text, Text)? {
   names
 }
 
-// This includes numbers that can't be read, such as $120, 12% and 1 200. Those have to be refused,
-// since taking them for names would lose a pair.
-fn could_be_number(cell: Str) -> Bool {
-  // The capitals in US$ or R$ are part of the sign.
-  signed = if cell.cut('$') is (before, some(after)) {
-    unicode.split_suffix_where(before, unicode.is_upper).0 + after
-  } else {
-    "{cell}"
-  }
-
-  undressed = unicode.split_where(signed, is_dressing).join("")
-  bare = without_brackets(undressed) else undressed
-  parse_number(bare, false) is not none or is_in_thousands(bare.cut(',').0, '.')
-}
-
-// What a spreadsheet may put beside a number, or between its thousands.
-fn is_dressing(char: Char) -> Bool {
-  unicode.category(char) is :currency_symbol | :space_separator or "%％٪'’".contains("{char}")
-}
-
 fn shortened(name: Str) -> Text {
   if name.size <= max_name_bytes { name } else { "{name.first_bytes(max_name_bytes)}…" }
-}
-
-// Whether a cell has a comma that can't be marking thousands, as in 3,5 or 0,125.
-fn has_decimal_comma(cell: Str) -> Bool {
-  (whole, fraction) = cell.cut('.')
-  (whole.has(',') and not is_in_thousands(whole, ',')) or fraction?.has(',') == true
-}
-
-// Whether this is a whole number with its thousands marked, as -12,500 is by a comma.
-fn is_in_thousands(number: Str, mark: Ascii) -> Bool {
-  (first, some(rest)) = number.cut(mark) else return false
-  first.replace("−", "-").to_int() is some(-999..=-1 | 1..=999)
-    and rest.split(mark).all(group => group.size == 3 and group.parse_digits(10) is not none)
 }
 
 // If decimals are written with both commas and points, either may really be marking thousands.
@@ -200,22 +134,15 @@ fn refuse_unclear_marks(rows: [Row]) fails Problem {
   for row in rows {
     for cell in row.cells {
       if marks.any(mark => is_in_thousands(cell, mark)) {
-        fail Problem.unclear(row.line_number, cell.first_bytes(max_quoted_bytes))
+        fail Problem.unclear(row.line_number, cell)
       }
     }
   }
 }
 
-fn parse_number(cell: Str, has_decimal_commas: Bool) -> F64? {
-  plain = cell.replace("−", "-").replace(",", if has_decimal_commas { "." } else { "" })
-  number = try plain.to_float()
-  if number.is_nan() { none } else { number }
-}
-
-fn read_number(cell: Str, line_number: Int, has_decimal_commas: Bool) -> F64 fails Problem {
+fn read_number(cell: Str, line_number: Int, comma: Comma) -> F64 fails Problem {
   if cell.is_empty() { fail Problem.not_a_pair(line_number) }
-  number = parse_number(cell, has_decimal_commas)
-    else fail Problem.not_a_number(line_number, cell.first_bytes(max_quoted_bytes))
+  number = parse_number(cell, comma) else fail Problem.not_a_number(line_number, cell)
   if number.abs().round() > F64(max_coordinate) { fail Problem.too_large(line_number) }
   number
 }

@@ -1,4 +1,4 @@
-import ./paste_helpers { numbers_in, pairs }
+import ./paste_helpers { pairs, styles }
 
 test "pairs may be written in any of the usual ways" {
   text = each(
@@ -47,14 +47,6 @@ test "a name of more than 40 bytes is cut between letters, and ends with a sign 
 
   // Pasting a download cuts its names no further.
   expect read_pairs("{kept},Age\n1,2\n3,4\n7,9").x_name == kept
-}
-
-test "commas mark thousands unless one of them can't" {
-  expect pairs("\"1,200\",1\n\"15,000\",2\n3,5")[0] == "1200.000 1.00000"
-  expect pairs("Pay; gross\tAge\n1,200\t1\n15,000\t2\n3\t5")[0] == "1200.000 1.00000"
-  expect pairs("1,200;1\n15,000;2\n3;5")[0] == "1.20000 1.00000"
-  expect pairs("1,200\t1\n15,000\t2\n1,000,000\t5")[0] == "1200.000 1.00000"
-  expect pairs("1,200\t1\n15,000\t2\n0,125\t5")[0] == "1.20000 1.00000"
 }
 
 test "columns are told to vary just when one of them has the same number throughout" (
@@ -128,19 +120,6 @@ test "a heading's tab makes an empty cell of an indent, but not one number of 1,
   expect read_pairs("Town\tPay\n\t1 500\n2\t400\n3\t100") fails Problem.not_a_pair(2)
 }
 
-test "a decimal comma isn't taken to mark thousands" {
-  text = each("1,200;1\n2,500;2\n3,100;7\n4, 5", "0\t0\n1,2E0\t1\n2,5E0\t2\n4\t5")
-  expect pairs(text).has("2.50000 2.00000")
-}
-
-test "a mark that may be for thousands isn't taken for a decimal point" {
-  expect read_pairs("1.200;3,5\n1.500;2,5\n950;7") fails Problem.unclear(1, "1.200")
-  expect read_pairs("950\t1.5\n2,500\t2,5\n70\t7") fails Problem.unclear(2, "2,500")
-
-  // These can be read in only one way, or have only one mark.
-  expect pairs(each("1.2;3,5\n1.5;2,5\n9;7", "1.200;3.5\n1.500;2.5\n9;7"))[0] == "1.20000 3.50000"
-}
-
 test "numbers of any size are read or refused, without a panic" (numbers: List<(F64, F64)>) {
   dataset = read_pairs(numbers.map(((x, y)) => "{x}\t{y}").join("\n")) catch _ { return }
   expect dataset.cloud() is not none
@@ -149,29 +128,6 @@ test "numbers of any size are read or refused, without a panic" (numbers: List<(
 test "any text is read or refused, without a panic" (text: Text) {
   _ = read_pairs("{text}\n1,2\n{text},4\n5,7") catch _ { return }
 }
-
-// How a spreadsheet writes its rows in one part of the world.
-type Style { separator: Str, decimal_mark: Str, thousands_mark: Str = "" }
-
-const styles = [
-  Style { separator: "\t", decimal_mark: "." },
-  Style { separator: "\t", decimal_mark: ".", thousands_mark: "," },
-  Style { separator: "\t", decimal_mark: "," },
-  Style { separator: "\t", decimal_mark: ",", thousands_mark: "." },
-  Style { separator: ";", decimal_mark: "," },
-  Style { separator: ";", decimal_mark: ",", thousands_mark: "." },
-  Style { separator: ",", decimal_mark: "." },
-  Style { separator: " ", decimal_mark: "." },
-]
-
-fn Style.cell(self, thousandths: Int) -> Text {
-  sign = if thousandths < 0 { "-" } else { "" }
-  whole = (thousandths.abs() / 1000).with_commas().replace(",", @thousands_mark)
-  if thousandths % 1000 == 0 { return sign + whole }
-  "{sign}{whole}{@decimal_mark}{(thousandths.abs() % 1000).zero_pad(3)}"
-}
-
-fn Style.line(self, x: Int, y: Int) -> Text { "{@cell(x)}{@separator}{@cell(y)}" }
 
 test "a row that lacks one of its numbers is refused, however the other is written" (
   thousandths: i32,
@@ -242,35 +198,6 @@ test "a name may have digits and signs in it" {
     "$1k",
   )
   expect read_pairs("{name}\t{name}\n80\t30\n95\t41\n60\t22").title() == "{name} by {name}"
-}
-
-test "a spreadsheet's rows, and one that's typed among them, are read as they were meant" (
-  thousandths: i32,
-  whole: i16,
-) {
-  style = styles[each(0..styles.size)]
-
-  // With tabs, it takes a number such as 0,125 to show what a comma is for.
-  fraction = if style.separator == "\t" { 125 } else { 1_125 }
-  var meant: List<(Int, Int)> = [(fraction, 0), (thousandths, 2_500), (9_000, Int(whole) * 1000)]
-  var lines = meant.map(((x, y)) => style.line(x, y))
-  at = each(0..=3)
-  meant.insert(at, (4_000, 5_000))
-  lines.insert(at, "4, 5")
-
-  dataset = read_pairs(lines.join("\n")) catch _ {
-    // Points that mark thousands may be refused, and nothing else may.
-    expect style.thousands_mark == "." and lines.any(line => line.has('.'))
-    return
-  }
-
-  expect numbers_in(dataset) == meant.map(((x, y)) => (F64(x) / 1000.0, F64(y) / 1000.0))
-}
-
-test "a comma before an exponent is a decimal point" {
-  (digits, exponent) = (each("2", "25", "125"), each("E3", "e+3", "E+03"))
-  expect numbers_in(read_pairs("1,{digits}{exponent}\t1\n2\t2\n3\t7"))[0].0
-    == "1.{digits}{exponent}".to_float()
 }
 
 type Piece = word | semicolon | comma | brackets
