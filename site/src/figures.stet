@@ -129,6 +129,11 @@ pub fn Totals.figures(self, scales: Scales) -> Figures? {
   }
 }
 
+// This figure can be had even when the others can't, since it doesn't depend on y.
+pub fn Totals.spread_x(self, scales: Scales) -> Int {
+  spread(@xx * @count - @x * @x, @count, scales.x.step)
+}
+
 pub fn mean(sum: i128, count: Int, step: Step) -> Int {
   require count >= 1
   claim is_nearest(result, sum, count * step)

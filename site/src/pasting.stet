@@ -1,6 +1,7 @@
 // Reads pairs of numbers as people paste them, from a spreadsheet, a CSV file or a textbook.
 import ./dataset { Dataset }
 import ./dots { Dot, Scales, max_coordinate, max_dots, min_dots }
+import ./figures { Totals }
 import ./grid { on_grid, scale_for }
 import ./heading { heading_of }
 import ./layout { Layout }
@@ -25,8 +26,11 @@ pub fn read_pairs(text: Str) -> Dataset fails Problem {
   (x_name, y_name) = (heading?.x_name else "x", heading?.y_name else "y")
   dataset = Dataset { x_name, y_name, scales, dots }
   if dataset.cloud() is not none { return dataset }
+
+  // A spread shows as zero.
   if not (varies(rows, 0, xs) and varies(rows, 1, ys)) { fail Problem.no_spread }
-  fail Problem.too_little_spread(if x_has_spread(dataset) { y_name } else { x_name })
+  does_x_spread_show = Totals.of(dots).spread_x(scales) > 0
+  fail Problem.too_little_spread(if does_x_spread_show { y_name } else { x_name })
 }
 
 // Each row gives one number to each column, or the paste is refused.
@@ -57,11 +61,4 @@ fn read_number(cell: Str, line_number: Int, comma: Comma) -> F64 fails Problem {
 fn varies(rows: [Row], column: Size, numbers: [F64]) -> Bool {
   numbers.min() != numbers.max()
     or Set.of(rows.map(row => significant_digits(row.cells[column]))).size > 1
-}
-
-// Whether x could be plotted against itself.
-fn x_has_spread(dataset: Dataset) -> Bool {
-  scales = Scales { x: dataset.scales.x, y: dataset.scales.x }
-  dots = dataset.dots.map(dot => Dot { x: dot.x, y: dot.x })
-  Dataset { ..dataset, scales, dots }.cloud() is not none
 }
