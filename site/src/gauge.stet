@@ -3,6 +3,7 @@ import vectors { vec2 }
 import ./cloud { Cloud }
 import ./dots { Dot }
 import ./plane { Plane, Point }
+import ./sides { Gaps }
 
 // This is in nudges, and keeps a column that's right from being given up lightly.
 const cost_of_a_wrong_column = 1.5
@@ -24,7 +25,7 @@ pub fn Sums.swapped(self, gone: Point, added: Point) -> Sums {
 // `nudge` is about how far one change of side takes it.
 pub type Gauge { pub readonly plane: Plane, count: F64, slack: Point, nudge: Point }
 
-pub fn Gauge.new(cloud: Cloud, digit_x: Int, digit_y: Int) -> Gauge {
+pub fn Gauge.new(cloud: Cloud, gaps: Gaps) -> Gauge {
   (plane, count) = (Plane.of(cloud), F64(cloud.dots.size))
   spreads = vec2(F64(plane.x.spread), F64(plane.y.spread))
   steps = vec2(F64(cloud.scales.x.step), F64(cloud.scales.y.step))
@@ -32,7 +33,7 @@ pub fn Gauge.new(cloud: Cloud, digit_x: Int, digit_y: Int) -> Gauge {
     plane,
     count,
     slack: vec2(0.5, 0.5).over(spreads),
-    nudge: vec2(F64(digit_x), F64(digit_y)).over(spreads.times(steps)) / count,
+    nudge: vec2(F64(gaps.x), F64(gaps.y)).over(spreads.times(steps)) / count,
   }
 }
 

@@ -4,11 +4,12 @@
 // another corner, and prefers the moves that bring the fit and the figures back.
 import random
 import ./cloud { Cloud }
-import ./decimals { Decimals, last_digit }
-import ./dots { Coordinate, Dot }
+import ./decimals { Decimals }
+import ./dots { Dot }
 import ./gauge { Gauge }
 import ./picture { Exhibit }
 import ./rounding { accepted }
+import ./sides { Gaps }
 import ./tally { Goal, Tally, footprints }
 
 // There may be no way, and a sheet has to open promptly.
@@ -26,13 +27,15 @@ fn cost_of_a_dot(progress: F64) -> F64 { 2.0 + 4.0 * progress }
 // same arguments always give the same dots.
 pub fn refitted(start: Cloud, exhibit: Exhibit, decimals: Decimals) -> Cloud? {
   saved = exhibit.cloud
-  digit_x = last_digit(saved.scales.x, decimals.x)
-  digit_y = last_digit(saved.scales.y, decimals.y)
-  (gauge, goal) = (Gauge(saved, digit_x, digit_y), Goal.of(exhibit.fit))
+  gaps = Gaps.of(saved.scales, decimals)
+  (gauge, goal) = (Gauge(saved, gaps), Goal.of(exhibit.fit))
 
   // Each dot has four corners in these lists, and starts at its first.
   corners = List
-    .filled_by(start.dots.size, i => corners_of(start.dots[i], saved.dots[i], digit_x, digit_y))
+    .filled_by(
+      start.dots.size,
+      i => corners_of(start.dots[i], gaps.other_sides(start.dots[i], saved.dots[i])),
+    )
     .flatten()
   points = corners.map(corner => gauge.plane.point(corner))
   prints = footprints(points, exhibit.picture.doodle)
@@ -74,13 +77,6 @@ pub fn refitted(start: Cloud, exhibit: Exhibit, decimals: Decimals) -> Cloud? {
 }
 
 // Some are the same, if a number has no other side.
-fn corners_of(rounded: Dot, saved: Dot, digit_x: Int, digit_y: Int) -> List<Dot> {
-  (x, y) = (other_side(rounded.x, saved.x, digit_x), other_side(rounded.y, saved.y, digit_y))
-  [rounded, Dot { x, y: rounded.y }, Dot { x: rounded.x, y }, Dot { x, y }]
-}
-
-// A number stays where it is if it needed no rounding, or its other side is off the grid.
-fn other_side(rounded: Coordinate, saved: Coordinate, digit: Int) -> Coordinate {
-  if rounded == saved { return rounded }
-  Coordinate.of(if rounded < saved { rounded + digit } else { rounded - digit }) else rounded
+fn corners_of(one: Dot, opposite: Dot) -> List<Dot> {
+  [one, Dot { x: opposite.x, y: one.y }, Dot { x: one.x, y: opposite.y }, opposite]
 }

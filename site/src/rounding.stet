@@ -4,9 +4,10 @@
 // ways, changing one number's side at a time, and prefers the changes that bring the figures back.
 import random { Rng }
 import ./cloud { Cloud }
-import ./decimals { Decimals, last_digit }
+import ./decimals { Decimals }
 import ./dots { Coordinate, Dot }
 import ./gauge { Gauge }
+import ./sides { Gaps, share_of_gap }
 
 // There may be no way, and there are too many to try them all.
 const most_steps = 100_000
@@ -23,20 +24,20 @@ const usual_setback = 0.7
 // A number that can go either way. `other` is the side that it isn't on at present.
 type Choice { index: Size, is_x: Bool, other: Coordinate, from_halfway: F64 }
 
-type Search { dots: List<Dot> = [], choices: List<Choice> = [], rng: Rng }
+type Search { dots: List<Dot>, choices: List<Choice>, rng: Rng }
 
 // Returns none if no way was found. The same arguments always give the same dots.
-pub fn rounded(cloud: Cloud, decimals: Decimals) -> Cloud? {
-  digit_x = last_digit(cloud.scales.x, decimals.x)
-  digit_y = last_digit(cloud.scales.y, decimals.y)
-  var search = Search { rng: random.new(0) }
-  for dot in cloud.dots {
-    x = search.first_side(dot.x, digit_x, is_x: true)
-    y = search.first_side(dot.y, digit_y, is_x: false)
-    search.dots.push(Dot { x, y })
+pub fn rounded(saved: Cloud, decimals: Decimals) -> Cloud? {
+  gaps = Gaps.of(saved.scales, decimals)
+  nearest = saved.dots.map(dot => gaps.nearer_sides(dot))
+  if accepted(saved, nearest) is some(kept) { return kept }
+  var search = Search {
+    dots: nearest,
+    choices: choices_for(nearest, saved.dots, gaps),
+    rng: random.new(0),
   }
 
-  accepted(cloud, search.dots) else search.wander(cloud, Gauge(cloud, digit_x, digit_y))
+  search.wander(saved, Gauge(saved, gaps))
 }
 
 // A spreadsheet's floats may take a mean of exactly 7.055 either way, so no rounding may put one on
@@ -55,20 +56,27 @@ fn means_on_a_half(cloud: Cloud) -> (Bool, Bool) {
   )
 }
 
-// Rounds a number of the next dot, and notes its other side if it has one on the grid.
-fn Search.first_side(edit self, number: Coordinate, digit: Int, is_x: Bool) -> Coordinate {
-  rest = number.floor_mod(digit)
-  if rest == 0 { return number }
-  below = Coordinate.of(number - rest) else return number - rest + digit
-  above = Coordinate.of(number - rest + digit) else return below
-  share = F64(rest) / F64(digit)
-  (side, other) = if share < 0.5 { (below, above) } else { (above, below) }
-  @choices.push(Choice { index: @dots.size, is_x, other, from_halfway: (share - 0.5).abs() })
-  side
+// Those that are nearest to halfway come first.
+fn choices_for(nearest: [Dot], saved: [Dot], gaps: Gaps) -> List<Choice> {
+  var choices = List<Choice>()
+  for index, dot in nearest {
+    other = gaps.other_sides(dot, saved[index])
+    if other.x != dot.x {
+      from_halfway = (share_of_gap(saved[index].x, gaps.x) - 0.5).abs()
+      choices.push(Choice { index, is_x: true, other: other.x, from_halfway })
+    }
+
+    if other.y != dot.y {
+      from_halfway = (share_of_gap(saved[index].y, gaps.y) - 0.5).abs()
+      choices.push(Choice { index, is_x: false, other: other.y, from_halfway })
+    }
+  }
+
+  choices.sort_by(choice => choice.from_halfway)
+  choices
 }
 
 fn Search.wander(edit self, cloud: Cloud, gauge: Gauge) -> Cloud? {
-  @choices.sort_by(choice => choice.from_halfway)
   var sums = gauge.sums_of(@dots)
   var miss = gauge.miss(sums), steps = 0
   while steps < most_steps and not @choices.is_empty() {
