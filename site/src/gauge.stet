@@ -9,16 +9,15 @@ import ./sides { Gaps }
 const cost_of_a_wrong_column = 1.5
 
 // The sums from which the figures follow, in the plot's coordinates.
-pub type Sums { x: F64 = 0.0, y: F64 = 0.0, xx: F64 = 0.0, yy: F64 = 0.0, xy: F64 = 0.0 }
+pub data Sums { x: F64 = 0.0, y: F64 = 0.0, xx: F64 = 0.0, yy: F64 = 0.0, xy: F64 = 0.0 }
 
-pub fn Sums.swapped(self, gone: Point, added: Point) -> Sums {
-  Sums {
-    x: @x + added.x - gone.x,
-    y: @y + added.y - gone.y,
-    xx: @xx + added.x * added.x - gone.x * gone.x,
-    yy: @yy + added.y * added.y - gone.y * gone.y,
-    xy: @xy + added.x * added.y - gone.x * gone.y,
-  }
+// This writes in place, since making a record at every step would slow a search in a browser.
+pub fn Sums.set_to_swapped(edit self, before: Sums, gone: Point, added: Point) {
+  @x = before.x + added.x - gone.x
+  @y = before.y + added.y - gone.y
+  @xx = before.xx + added.x * added.x - gone.x * gone.x
+  @yy = before.yy + added.y * added.y - gone.y * gone.y
+  @xy = before.xy + added.x * added.y - gone.x * gone.y
 }
 
 // `slack` is how far a column's mean or spread can stray and still show the same digits, and
@@ -39,7 +38,9 @@ pub fn Gauge.new(cloud: Cloud, gaps: Gaps) -> Gauge {
 
 pub fn Gauge.sums_of(self, dots: [Dot]) -> Sums {
   var sums = Sums {}
-  for dot in dots { sums = sums.swapped(vec2(0.0, 0.0), @plane.point(dot)) }
+  for dot in dots {
+    sums.set_to_swapped(copy sums, vec2(0.0, 0.0), @plane.point(dot))
+  }
 
   sums
 }

@@ -6,11 +6,11 @@ import random
 import ./cloud { Cloud }
 import ./decimals { Decimals }
 import ./dots { Dot }
-import ./gauge { Gauge }
 import ./picture { Exhibit }
-import ./rounding { accepted }
+import ./plane { Plane, Point }
+import ./search { Search }
 import ./sides { Gaps }
-import ./tally { Goal, Tally, footprints }
+import ./tally { Footprint, Goal, Tally, footprints }
 
 // There may be no way, and a sheet has to open promptly.
 const most_steps = 400_000
@@ -23,60 +23,92 @@ const round_steps_per_dot = 1_000
 fn cost_of_a_nudge(progress: F64) -> F64 { 0.3 + 1.2 * progress }
 fn cost_of_a_dot(progress: F64) -> F64 { 2.0 + 4.0 * progress }
 
+// A place that a dot can be rounded to, and what it adds to the fit there.
+type Corner { dot: Dot, point: Point, footprint: Footprint }
+
+const corners_per_cell = 4
+const other_corners = corners_per_cell - 1
+
+// `corners` has those of each dot's cell in turn, which is quicker than a list for each cell.
+// `current` says which of its own corners each dot is at.
+type Cells { corners: List<Corner>, current: List<Size> }
+
+fn Cells.corner(self, index: Size, number: Size) -> read Corner {
+  @corners[corners_per_cell * index + number]
+}
+
 // `start` is a rounding of the picture to these decimals. Returns none if no way was found, and the
 // same arguments always give the same dots.
 pub fn refitted(start: Cloud, exhibit: Exhibit, decimals: Decimals) -> Cloud? {
-  saved = exhibit.cloud
-  gaps = Gaps.of(saved.scales, decimals)
-  (gauge, goal) = (Gauge(saved, gaps), Goal.of(exhibit.fit))
+  gaps = Gaps.of(exhibit.cloud.scales, decimals)
+  cells = Cells.around(start, exhibit, gaps)
+  goal = Goal.of(exhibit.fit)
+  if not cells.could_reach(goal) { return none }
+  wander(Search(exhibit.cloud, gaps, copy start.dots), cells, goal)
+}
 
-  // Each dot has four corners in these lists, and starts at its first.
-  corners = List
-    .filled_by(
-      start.dots.size,
-      i => corners_of(start.dots[i], gaps.other_sides(start.dots[i], saved.dots[i])),
-    )
-    .flatten()
-  points = corners.map(corner => gauge.plane.point(corner))
-  prints = footprints(points, exhibit.picture.doodle)
-  if not goal.is_in_reach(prints, 4) { return none }
+// Each dot begins at its first corner, which is where `start` has it.
+fn Cells.around(start: Cloud, exhibit: Exhibit, gaps: Gaps) -> Cells {
+  var dots = List<Dot>()
+  for i, dot in start.dots {
+    // Some of these are the same, if a number has no other side.
+    other = gaps.other_sides(dot, exhibit.cloud.dots[i])
+    dots.extend([dot, Dot { x: other.x, y: dot.y }, Dot { x: dot.x, y: other.y }, other])
+  }
 
-  var chosen = List.filled_by(start.dots.size, i => 4 * i), tally = Tally()
-  for corner in chosen { tally.add(prints[corner]) }
+  plane = Plane.of(exhibit.cloud)
+  points = dots.map(dot => plane.point(dot))
+  var corners = List<Corner>()
+  for i, footprint in take footprints(points, exhibit.picture.doodle) {
+    corners.push(Corner { dot: dots[i], point: points[i], footprint })
+  }
 
-  var sums = gauge.sums_of(start.dots), rng = random.new(0), steps = 0
-  var figures_miss = gauge.miss(sums), fit_miss = goal.miss(tally)
-  round_steps = min(round_steps_per_dot * chosen.size, most_steps)
-  while steps < most_steps {
-    steps += 1
-    move = rng.below(3 * chosen.size)
-    index = move / 3
-    from = copy chosen[index]
-    to = 4 * index + (from + 1 + move % 3) % 4
-    next_sums = sums.swapped(points[from], points[to])
-    tally.swap(prints[from], prints[to])
-    (next_figures_miss, next_fit_miss) = (gauge.miss(next_sums), goal.miss(tally))
-    progress = F64(steps % round_steps) / F64(round_steps)
-    gain = (figures_miss - next_figures_miss) * cost_of_a_nudge(progress)
+  Cells { corners, current: List.filled(start.dots.size, 0) }
+}
+
+// Whether there would be enough of a fit if each dot were at all of its corners at once.
+fn Cells.could_reach(self, goal: Goal) -> Bool {
+  var everywhere = Tally()
+  for corner in @corners { everywhere.add(corner.footprint) }
+
+  most_dots = @corners.chunks(corners_per_cell)
+    .list()
+    .count(cell => cell.any(corner => corner.footprint.is_on_line))
+  goal.has_enough(most_dots, everywhere.spots_covered)
+}
+
+fn wander(take search: Search, take cells: Cells, goal: Goal) -> Cloud? {
+  var tally = Tally()
+  for index, number in cells.current { tally.add(cells.corner(index, number).footprint) }
+
+  var fit_miss = goal.miss(tally), rng = random.new(0)
+  round_steps = min(round_steps_per_dot * search.dots.size, most_steps)
+  while search.steps < most_steps {
+    search.count_step()
+
+    // One draw picks both a dot and how many corners to go on from the one that it's at.
+    draw = rng.below(other_corners * search.dots.size)
+    index = draw / other_corners
+    next = (cells.current[index] + 1 + draw % other_corners) % corners_per_cell
+    from = cells.corner(index, cells.current[index])
+    to = cells.corner(index, next)
+
+    figures_gain = search.try_move(from.point, to.point)
+    tally.swap(from.footprint, to.footprint)
+    next_fit_miss = goal.miss(tally)
+    progress = F64(search.steps % round_steps) / F64(round_steps)
+    gain = figures_gain * cost_of_a_nudge(progress)
       + (fit_miss - next_fit_miss) * cost_of_a_dot(progress)
     if not rng.chance(gain.exp()) {
-      tally.swap(prints[to], prints[from])
+      tally.swap(to.footprint, from.footprint)
       continue
     }
 
-    chosen[index] = to
-    (sums, figures_miss, fit_miss) = (next_sums, next_figures_miss, next_fit_miss)
-    if figures_miss > 0.0 or fit_miss > 0.0 { continue }
-
-    // The gauge is only a guide, and the exact check costs about a step for each dot.
-    if accepted(saved, chosen.map(corner => corners[corner])) is some(kept) { return kept }
-    steps += chosen.size
+    search.make_move(index, to.dot)
+    cells.current[index] = next
+    fit_miss = next_fit_miss
+    if fit_miss == 0.0 and search.answer() is some(kept) { return kept }
   }
 
   none
-}
-
-// Some are the same, if a number has no other side.
-fn corners_of(one: Dot, opposite: Dot) -> List<Dot> {
-  [one, Dot { x: opposite.x, y: one.y }, Dot { x: one.x, y: opposite.y }, opposite]
 }

@@ -28,7 +28,7 @@ pub fn footprints(points: [Point], doodle: Doodle) -> List<Footprint> {
   })
 }
 
-pub type Tally { dots_on_lines: Int, spots_covered: Int, dots_near_spot: List<Int> }
+pub type Tally { dots_on_lines: Int, pub readonly spots_covered: Int, dots_near_spot: List<Int> }
 
 pub fn Tally.new() -> Tally {
   Tally {
@@ -59,9 +59,12 @@ pub fn Tally.swap(edit self, gone: Footprint, added: Footprint) {
 // have a kinder verdict than the picture.
 pub type Goal { least_dots: Int, least_spots: Int, kinder_dots: Int, kinder_spots: Int }
 
+// No verdict is kinder than a good one, so that takes more than any tally can have.
+const unreachable_percent = 101
+
 pub fn Goal.of(saved: Fit) -> Goal {
   (least_percent, kinder_percent) = match saved.verdict() {
-    :good => (good_percent, 101)
+    :good => (good_percent, unreachable_percent)
     :rough => (rough_percent, good_percent)
     :poor => (0, rough_percent)
   }
@@ -84,13 +87,6 @@ pub fn Goal.miss(self, tally: Tally) -> F64 {
   F64(too_few + too_many) / 2.0
 }
 
-// Whether the least counts could be reached if each dot were in all of its places at once. `prints`
-// has so many for each dot in turn.
-pub fn Goal.is_in_reach(self, prints: [Footprint], places_per_dot: Size) -> Bool {
-  var everywhere = Tally()
-  for footprint in prints { everywhere.add(footprint) }
-
-  most_dots =
-    prints.chunks(places_per_dot).list().count(places => places.any(place => place.is_on_line))
-  most_dots >= @least_dots and everywhere.spots_covered >= @least_spots
+pub fn Goal.has_enough(self, dots_on_lines: Int, spots_covered: Int) -> Bool {
+  dots_on_lines >= @least_dots and spots_covered >= @least_spots
 }
