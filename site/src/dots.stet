@@ -1,4 +1,7 @@
 // Dots lie on a fine grid of whole numbers, so that their sums are exact however often they move.
+//
+// A column has three counts of digits after the point. Its *places* are what its figures show, its
+// *grid decimals* are what its dots have, and its *file decimals* are what a download gives them.
 import json { Json }
 
 // Up to these limits, every product that the five figures need fits in an i128.
@@ -33,15 +36,14 @@ pub fn Scale.is_decimal(self) -> Bool {
   false
 }
 
-// How many decimals a dot has on this axis.
-pub fn Scale.decimals(self) -> Int { @places + @step.ilog10() }
+pub fn Scale.grid_decimals(self) -> Int { @places + @step.ilog10() }
 
 pub fn Scale.value(self, coordinate: Coordinate) -> F64 {
-  F64.from_decimal(coordinate, -@decimals())
+  F64.from_decimal(coordinate, -@grid_decimals())
 }
 
 pub fn Scale.coordinate_text(self, coordinate: Coordinate) -> Text {
-  decimal_text(coordinate, @decimals())
+  decimal_text(coordinate, @grid_decimals())
 }
 
 // Writes a count of hundredths, or of any other decimal place, as a number.

@@ -1,11 +1,11 @@
 // Chooses the grid for a column of numbers that has been read, and puts them on it.
-import ./digits { places_for }
+import ./places { places_for }
 import ./dots { Coordinate, Places, Scale, fine_grid, max_coordinate }
 
 // A coordinate has twelve digits, and all of them may be decimals.
 const max_decimals = 12
 
-// The dots can move finely if the grid has this many more decimals than the figures show.
+// The dots can move finely if the grid has this many decimals beyond the figures' places.
 const spare_decimals = 3
 
 // The grid keeps every decimal that was given, and has spare ones. It has fewer only if twelve

@@ -1,7 +1,7 @@
 // The dots that a class sheet hands out, with as few decimals as its pictures allow. The searches
 // in rounding.stet and refitting.stet only propose, and what's kept of a picture is decided here.
 import ./cloud { Cloud, are_alike, holds_still }
-import ./decimals { Decimals, are_exact, last_digit, more_are_exact, own_decimals }
+import ./file_decimals { FileDecimals, are_exact, last_digit, more_are_exact, own_decimals }
 import ./dots { Dot }
 import ./fit { Fit, Verdict }
 import ./picture { Exhibit, Picture }
@@ -14,7 +14,7 @@ pub data Rendering { picture: Picture, cloud: Cloud, verdict: Verdict }
 
 pub type Handout {
   pub readonly original: Cloud,
-  pub readonly decimals: Decimals,
+  pub readonly decimals: FileDecimals,
   pub readonly renderings: List<Rendering>,
 }
   claim are_exact(@original.dots, @original.scales, @decimals)
@@ -22,7 +22,7 @@ pub type Handout {
 
 // Whether a picture has been rounded to these decimals, and has kept its figures, its verdict and
 // its shape.
-pub spec fn is_fair(rendering: Rendering, original: Cloud, decimals: Decimals) -> Bool {
+pub spec fn is_fair(rendering: Rendering, original: Cloud, decimals: FileDecimals) -> Bool {
   (picture, cloud) = (rendering.picture, rendering.cloud)
   holds_still(original, cloud)
     and is_rounding(cloud, picture.dots, decimals)
@@ -42,12 +42,12 @@ spec fn keeps_shape(saved: Fit, kept: Fit) -> Bool {
 }
 
 // Whether each number has these decimals, and is less than the last of them from the saved one.
-spec fn is_rounding(cloud: Cloud, saved: [Dot], decimals: Decimals) -> Bool {
+spec fn is_rounding(cloud: Cloud, saved: [Dot], decimals: FileDecimals) -> Bool {
   cloud.dots.size == saved.size
     and are_exact(cloud.dots, cloud.scales, decimals)
     and every i, dot in cloud.dots {
-      (dot.x - saved[i].x).abs() < 10.power(cloud.scales.x.decimals() - decimals.x)
-        and (dot.y - saved[i].y).abs() < 10.power(cloud.scales.y.decimals() - decimals.y)
+      (dot.x - saved[i].x).abs() < 10.power(cloud.scales.x.grid_decimals() - decimals.x)
+        and (dot.y - saved[i].y).abs() < 10.power(cloud.scales.y.grid_decimals() - decimals.y)
     }
 }
 
@@ -95,22 +95,22 @@ fn note(name: Str, decimals: Int, own: Int) -> Text? {
 
 // From the data's own decimals to all of the grid's. One column keeps its own if it can, and apart
 // from that, the fewer the better.
-fn by_preference(original: Cloud) -> List<Decimals> {
+fn by_preference(original: Cloud) -> List<FileDecimals> {
   claim every decimals in result { are_exact(original.dots, original.scales, decimals) }
 
   own = own_decimals(original)
-  var all = List<Decimals>()
-  for x in own.x..=original.scales.x.decimals() {
-    for y in own.y..=original.scales.y.decimals() {
-      proof more_are_exact(original.dots, original.scales, own, Decimals { x, y })
-      all.push(Decimals { x, y })
+  var all = List<FileDecimals>()
+  for x in own.x..=original.scales.x.grid_decimals() {
+    for y in own.y..=original.scales.y.grid_decimals() {
+      proof more_are_exact(original.dots, original.scales, own, FileDecimals { x, y })
+      all.push(FileDecimals { x, y })
     }
   }
 
   all.sorted_by(it => (it.x > own.x and it.y > own.y, it.x + it.y))
 }
 
-fn render(exhibit: Exhibit, decimals: Decimals) -> Rendering? {
+fn render(exhibit: Exhibit, decimals: FileDecimals) -> Rendering? {
   claim if result is some(rendering) {
     identical(rendering.picture, exhibit.picture)
       and rendering.verdict == exhibit.fit.verdict()
@@ -129,12 +129,12 @@ fn render(exhibit: Exhibit, decimals: Decimals) -> Rendering? {
   Rendering { picture: exhibit.picture, cloud, verdict: exhibit.fit.verdict() }
 }
 
-fn can_hand_out(cloud: Cloud, exhibit: Exhibit, decimals: Decimals) -> Bool {
+fn can_hand_out(cloud: Cloud, exhibit: Exhibit, decimals: FileDecimals) -> Bool {
   is_near(cloud, exhibit.cloud, decimals)
     and Fit.of(points_of(cloud), exhibit.picture.doodle).can_stand_for(exhibit.fit)
 }
 
-fn is_near(cloud: Cloud, saved: Cloud, decimals: Decimals) -> Bool {
+fn is_near(cloud: Cloud, saved: Cloud, decimals: FileDecimals) -> Bool {
   claim if result {
     holds_still(saved, cloud) and is_rounding(cloud, saved.dots, decimals)
   }

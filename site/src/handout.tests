@@ -28,7 +28,7 @@ test "where the data has fine decimals, a rough or a poor fit keeps them, and it
   original = cloud_of(test_pairs(count: each(30, 50)))
   picture = coaxed(original, :dolphin).picture
   handout = Handout.of(original, [picture])
-  expect handout.decimals == Decimals { x: 4, y: 4 }
+  expect handout.decimals == FileDecimals { x: 4, y: 4 }
   expect handout.renderings[0].verdict == if original.dots.size == 30 { :poor } else { :rough }
 }
 
@@ -95,7 +95,7 @@ test "there's a note for just the columns that have more than their own decimals
       "In the file, Age has 2 decimals, where the data has none. In the file, Pay has 2 decimals, where the data has 1.",
     ),
   )
-  handout = Handout { original, decimals: Decimals { x, y }, renderings: [] }
+  handout = Handout { original, decimals: FileDecimals { x, y }, renderings: [] }
   expect handout.notes("Age", "Pay").join(" ") == expected
 }
 

@@ -2,7 +2,7 @@
 // the page can't draw what it mustn't show.
 import csv
 import ./cloud { Cloud, holds_still }
-import ./decimals { Decimals, are_exact, text_with }
+import ./file_decimals { FileDecimals, are_exact, text_with }
 import ./figures { Figures, are_figures_of }
 import ./fit { Fit, Verdict }
 import ./handout { Handout }
@@ -21,7 +21,7 @@ pub type Panel {
   pub readonly figures: Figures,
   pub readonly contents: Contents?,
   cloud: Cloud,
-  decimals: Decimals,
+  decimals: FileDecimals,
 }
   // The file leaves off nothing but zeros.
   claim are_exact(@cloud.dots, @cloud.scales, @decimals)
@@ -121,7 +121,7 @@ fn Panel.new(
   title: Str,
   verdict: Verdict?,
   cloud: Cloud,
-  decimals: Decimals,
+  decimals: FileDecimals,
 ) -> Panel {
   proved require are_exact(cloud.dots, cloud.scales, decimals)
 

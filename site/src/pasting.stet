@@ -19,8 +19,8 @@ pub fn read_pairs(text: Str) -> Dataset fails Problem {
 
   scales = Scales { x: scale_for(xs), y: scale_for(ys) }
   dots = List.filled_by(xs.size, i => Dot {
-    x: on_grid(xs[i], scales.x.decimals()),
-    y: on_grid(ys[i], scales.y.decimals()),
+    x: on_grid(xs[i], scales.x.grid_decimals()),
+    y: on_grid(ys[i], scales.y.grid_decimals()),
   })
 
   (x_name, y_name) = (heading?.x_name else "x", heading?.y_name else "y")

@@ -4,7 +4,7 @@
 // another corner, and prefers the moves that bring the fit and the figures back.
 import random
 import ./cloud { Cloud }
-import ./decimals { Decimals }
+import ./file_decimals { FileDecimals }
 import ./dots { Dot }
 import ./picture { Exhibit }
 import ./plane { Plane, Point }
@@ -39,7 +39,7 @@ fn Cells.corner(self, index: Size, number: Size) -> read Corner {
 
 // `start` is a rounding of the picture to these decimals. Returns none if no way was found, and the
 // same arguments always give the same dots.
-pub fn refitted(start: Cloud, exhibit: Exhibit, decimals: Decimals) -> Cloud? {
+pub fn refitted(start: Cloud, exhibit: Exhibit, decimals: FileDecimals) -> Cloud? {
   gaps = Gaps.of(exhibit.cloud.scales, decimals)
   cells = Cells.around(start, exhibit, gaps)
   goal = Goal.of(exhibit.fit)

@@ -3,7 +3,7 @@ import ./helpers { cloud_of, coaxed, pairs_made_by }
 import ./rounding { rounded }
 import ./stencils { Stencil }
 
-const whole = Decimals { x: 0, y: 0 }
+const whole = FileDecimals { x: 0, y: 0 }
 
 test "marks stay whole, though most of their roundings would spoil a picture" {
   set_time_limit(2m)

@@ -4,7 +4,7 @@
 // ways, changing one number's side at a time, and prefers the changes that bring the figures back.
 import random
 import ./cloud { Cloud }
-import ./decimals { Decimals }
+import ./file_decimals { FileDecimals }
 import ./dots { Coordinate, Dot }
 import ./search { Search, rearranged_with_no_new_half }
 import ./sides { Gaps, share_of_gap }
@@ -25,7 +25,7 @@ const usual_setback = 0.7
 type Choice { index: Size, is_x: Bool, other: Coordinate, from_halfway: F64 }
 
 // Returns none if no way was found. The same arguments always give the same dots.
-pub fn rounded(saved: Cloud, decimals: Decimals) -> Cloud? {
+pub fn rounded(saved: Cloud, decimals: FileDecimals) -> Cloud? {
   gaps = Gaps.of(saved.scales, decimals)
   nearest = saved.dots.map(dot => gaps.nearer_sides(dot))
   if rearranged_with_no_new_half(saved, nearest) is some(kept) { return kept }

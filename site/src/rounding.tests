@@ -1,9 +1,9 @@
-import ./decimals { own_decimals }
+import ./file_decimals { own_decimals }
 import ./helpers { cloud_of, coaxed, each_large_sample, whole_pairs }
 import ./rounding_helpers { has_a_way }
 import ./stencils { Stencil }
 
-const whole = Decimals { x: 0, y: 0 }
+const whole = FileDecimals { x: 0, y: 0 }
 
 fn is_rounding(after: Cloud, before: Cloud, digit_x: Int, digit_y: Int) -> Bool {
   after.figures == before.figures
@@ -35,7 +35,8 @@ test "a mean is only left on a half if it was there before" {
   (words, others, is_x) = (column.words().list(), [1, 5, 2, 9], each(true, false))
   rows =
     List.filled_by(4, i => if is_x { "{words[i]},{others[i]}" } else { "{others[i]},{words[i]}" })
-  found = rounded(cloud_of(rows.join("\n")), Decimals { x: 2, y: 2 }) else panic("there's a way")
+  found =
+    rounded(cloud_of(rows.join("\n")), FileDecimals { x: 2, y: 2 }) else panic("there's a way")
   sum = found.dots.sum(dot => if is_x { dot.x } else { dot.y })
   expect if is_left { sum == 1_602_000 } else { sum > 1_602_000 }
 }

@@ -11,7 +11,7 @@ fn ways_for(column: [Coordinate], cloud: Cloud, is_x: Bool) -> List<List<Coordin
     (cloud.figures.mean_y, cloud.figures.spread_y)
   }
 
-  one = 10.pow(scale.decimals())
+  one = 10.pow(scale.grid_decimals())
   var ways = List<List<Coordinate>>()
   for bits in 0..(1 << column.size) {
     way: List<Coordinate> = List.filled_by(column.size, i => {

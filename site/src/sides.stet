@@ -1,12 +1,12 @@
 // The ways to round a number to a file's decimals. It has a side below it and a side above, unless
 // it needs no rounding or one of those is off the grid.
-import ./decimals { Decimals, last_digit }
+import ./file_decimals { FileDecimals, last_digit }
 import ./dots { Coordinate, Dot, Scales }
 
 // How many grid lines there are between a number's two sides, in each column.
 pub data Gaps { x: Int, y: Int }
 
-pub fn Gaps.of(scales: Scales, decimals: Decimals) -> Gaps {
+pub fn Gaps.of(scales: Scales, decimals: FileDecimals) -> Gaps {
   Gaps { x: last_digit(scales.x, decimals.x), y: last_digit(scales.y, decimals.y) }
 }
 

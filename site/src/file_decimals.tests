@@ -5,7 +5,7 @@ fn own_of(column: Str) -> Int {
   words = column.words().list()
   across = own_decimals(cloud_of(List.filled_by(3, i => "{words[i]} {i}").join("\n")))
   up = own_decimals(cloud_of(List.filled_by(3, i => "{i} {words[i]}").join("\n")))
-  expect across == Decimals { x: up.y, y: 0 } and up.x == 0
+  expect across == FileDecimals { x: up.y, y: 0 } and up.x == 0
   across.x
 }
 
@@ -20,7 +20,7 @@ test own_of {
   "999999999999 0 -99999999999" => 0
 }
 
-expect own_decimals(sample_cloud(:sleep)) == Decimals { x: 2, y: 1 }
+expect own_decimals(sample_cloud(:sleep)) == FileDecimals { x: 2, y: 1 }
 
 test "a number keeps its trailing zeros, and has no needless point or minus" {
   scale = Scale { places: 2, step: 1_000 }

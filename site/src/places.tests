@@ -27,7 +27,7 @@ test shown_spread {
   "0 0.099999 0.199998"                    => "0.1000"
   "0 999.999 1999.998"                     => "1000.00"
   "0.3 1000.3 2000.3"                      => "1000"
-  // The figures have no more decimals than a column keeps.
+  // The figures have no more places than the grid has decimals.
   "1e-12 2e-12 3e-12"                      => "0.000000000001"
   "9999999997 9999999998 9999999999"       => "1.00"
   "99999999997 99999999998 99999999999"    => "1.0"
@@ -36,7 +36,7 @@ test shown_spread {
   "1e11 1e11 1e11 1e11 100000000001"       => none
 }
 
-test "the decimals change just at a power of ten, wherever the column lies" (middle: i32) {
+test "the places change just at a power of ten, wherever the column lies" (middle: i32) {
   // These count millionths. Three evenly spaced numbers have their spacing as their spread.
   (edge, places_below, places_from) = each(
     (1_000, 6, 5),
