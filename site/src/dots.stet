@@ -41,21 +41,3 @@ pub fn Scale.grid_decimals(self) -> Int { @places + @step.ilog10() }
 pub fn Scale.value(self, coordinate: Coordinate) -> F64 {
   F64.from_decimal(coordinate, -@grid_decimals())
 }
-
-pub fn Scale.coordinate_text(self, coordinate: Coordinate) -> Text {
-  decimal_text(coordinate, @grid_decimals())
-}
-
-// Writes a count of hundredths, or of any other decimal place, as a number.
-pub fn decimal_text(units: Int, places: Int) -> Text {
-  if places == 0 { return "{units}" }
-  digits = units.abs().zero_pad(places + 1)
-  point = digits.size - places
-  "{if units < 0 { "-" } else { "" }}{digits[..point]}.{digits[point..]}"
-}
-
-expect decimal_text(5426, 2) == "54.26"
-expect decimal_text(-64, 3) == "-0.064"
-expect decimal_text(0, 2) == "0.00"
-expect decimal_text(-1200, 0) == "-1200"
-expect Scale { places: 2, step: 1_000 }.coordinate_text(5_426_310) == "54.26310"

@@ -1,5 +1,5 @@
 // The five summary figures, rounded exactly to the digits that the page shows.
-import ./dots { Dot, Scales, Step, decimal_text }
+import ./dots { Dot, Scales, Step }
 import ./exact { divide_product, is_nearest_root, nearest_root, only_one_root }
 
 // Each figure counts its last displayed digit, so a mean of 54.26 is 5426. A spread is a sample
@@ -156,15 +156,4 @@ fn strength(xy: i128, xx: i128, yy: i128) -> Int {
   // The square of xy may not fit in an i128, so this divides by one factor at a time.
   (partly_divided, _) = divide_product(xy, 4_000_000 * xy, xx)
   nearest_root(partly_divided, yy)
-}
-
-// The figures as they're displayed, in the order in which they're declared.
-pub fn Figures.texts(self, scales: Scales) -> List<Text> {
-  [
-    decimal_text(@mean_x, scales.x.places),
-    decimal_text(@mean_y, scales.y.places),
-    decimal_text(@spread_x, scales.x.places),
-    decimal_text(@spread_y, scales.y.places),
-    decimal_text(@correlation, 3),
-  ]
 }

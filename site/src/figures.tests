@@ -1,9 +1,11 @@
-import ./dots { Coordinate, Scale, max_coordinate, max_dots }
+import ./dots { Scale, max_coordinate, max_dots }
+import ./writing { named_figures }
 
 const hundredths = Scales { x: Scale { places: 2, step: 1 }, y: Scale { places: 2, step: 1 } }
 
 fn shown(pairs: [(Int, Int)]) -> List<Text>? {
-  Totals.of(pairs.map(((x, y)) => Dot { x, y })).figures(hundredths)?.texts(hundredths)
+  figures = try Totals.of(pairs.map(((x, y)) => Dot { x, y })).figures(hundredths)
+  named_figures(figures, hundredths).map(figure => figure.text)
 }
 
 test "Anscombe's first set has its published figures" {
@@ -38,20 +40,6 @@ test "the most dots don't overflow, however they lean" (pattern: List<Dot>) {
   repeated = pattern + [Dot { x: far, y: -far }, Dot { x: -far, y: far }]
   totals = Totals.of(List.filled_by(max_dots, i => repeated[i % repeated.size]))
   expect totals.figures(hundredths)?.correlation is some(-1_000..=1_000)
-}
-
-test "each figure is written with its own axis's decimals, and reads back as itself" (
-  digits: [Coordinate; 5],
-  scales: Scales,
-) {
-  [mean_x, mean_y, spread_x, spread_y, correlation] = digits
-  figures = Figures { mean_x, mean_y, spread_x, spread_y, correlation }
-  (x, y) = (scales.x.places, scales.y.places)
-  places: [Int; 5] = [x, y, x, y, 3]
-  for i, text in figures.texts(scales) {
-    decimals = text.cut('.').1 else ""
-    expect text.replace(".", "").to_int() == digits[i] and decimals.size == places[i]
-  }
 }
 
 test "the figures agree with the two-pass formulas in floats" (pairs: List<(i16, i16)>) {

@@ -1,8 +1,13 @@
 // How many decimals a downloaded file gives each column.
 import ./cloud { Cloud }
-import ./dots { Coordinate, Dot, Scale, Scales, decimal_text }
+import ./dots { Coordinate, Dot, Scale, Scales }
 
 pub data FileDecimals { x: Int, y: Int }
+
+// These write every dot just as it's saved.
+pub fn FileDecimals.of_grid(scales: Scales) -> FileDecimals {
+  FileDecimals { x: scales.x.grid_decimals(), y: scales.y.grid_decimals() }
+}
 
 // How many grid lines the last of so many decimals is worth.
 pub fn last_digit(scale: Scale, decimals: Int) -> Int {
@@ -69,9 +74,4 @@ fn fewest_for(column: [Coordinate], scale: Scale) -> Int {
   }
 
   decimals
-}
-
-// Writes a number that has no more than so many decimals with just that many.
-pub fn text_with(decimals: Int, scale: Scale, number: Coordinate) -> Text {
-  decimal_text(number / last_digit(scale, decimals), decimals)
 }

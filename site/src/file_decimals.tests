@@ -21,11 +21,3 @@ test own_of {
 }
 
 expect own_decimals(sample_cloud(:sleep)) == FileDecimals { x: 2, y: 1 }
-
-test "a number keeps its trailing zeros, and has no needless point or minus" {
-  scale = Scale { places: 2, step: 1_000 }
-  expect [0, 1, 4, 5].map(decimals => text_with(decimals, scale, -300_000))
-    == ["-3", "-3.0", "-3.0000", "-3.00000"]
-  expect [0, 2].map(decimals => text_with(decimals, scale, 0)) == ["0", "0.00"]
-  expect text_with(2, scale, -1_000) == "-0.01"
-}

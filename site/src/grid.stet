@@ -1,6 +1,6 @@
 // Chooses the grid for a column of numbers that has been read, and puts them on it.
-import ./places { places_for }
 import ./dots { Coordinate, Places, Scale, fine_grid, max_coordinate }
+import ./places { places_for }
 
 // A coordinate has twelve digits, and all of them may be decimals.
 const max_decimals = 12

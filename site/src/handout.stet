@@ -1,8 +1,8 @@
 // The dots that a class sheet hands out, with as few decimals as its pictures allow. The searches
 // in rounding.stet and refitting.stet only propose, and what's kept of a picture is decided here.
 import ./cloud { Cloud, are_alike, holds_still }
-import ./file_decimals { FileDecimals, are_exact, last_digit, more_are_exact, own_decimals }
 import ./dots { Dot }
+import ./file_decimals { FileDecimals, are_exact, last_digit, more_are_exact, own_decimals }
 import ./fit { Fit, Verdict }
 import ./picture { Exhibit, Picture }
 import ./plane { points_of }

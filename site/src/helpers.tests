@@ -1,12 +1,12 @@
 import random
 import ./cloud { Cloud }
 import ./doodle { Doodle }
-import ./dots { decimal_text }
 import ./pasting { read_pairs }
 import ./picture { Ending, Exhibit, Picture }
 import ./samples { samples }
 import ./stage { Stage }
 import ./stencils { Stencil }
+import ./writing { decimal_text }
 
 // These are in the order of the list of data, and the page opens on the first.
 pub type Sample = sleep | cars | ice_cream | anscombe

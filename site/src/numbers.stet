@@ -1,12 +1,13 @@
 // The dots as numbers, so that anyone can check the figures in a spreadsheet.
 import browser
-import csv
 import fields
 import icons { Icon }
 import extra/data_table
 import widgets/dialog
 import ./dataset { Dataset }
+import ./file_decimals { FileDecimals }
 import ./studio
+import ./writing { DotsFile, dot_texts }
 
 data Row is fields.Fields { number: Int, x: F64, y: F64 }
 
@@ -17,16 +18,10 @@ fn rows_of(dataset: Dataset) -> List<Row> {
   })
 }
 
-// Only the names need guarding, in case a spreadsheet would run one as a formula.
-fn csv_of(dataset: Dataset) -> Text {
-  var heading = csv.Writer.for_people(','), body = csv.Writer.for_programs(',')
-  heading.write_row([dataset.x_name, dataset.y_name])
-  scales = dataset.scales
-  for dot in dataset.dots {
-    body.write_row([scales.x.coordinate_text(dot.x), scales.y.coordinate_text(dot.y)])
-  }
-
-  heading.take_text() + body.take_text()
+fn download_dots(dataset: Dataset) {
+  var file = DotsFile([dataset.x_name, dataset.y_name])
+  file.add(dataset.dots, dataset.scales, FileDecimals.of_grid(dataset.scales))
+  Files.download(File([file.text()], "dots.csv"))
 }
 
 pub view NumbersButton() {
@@ -58,20 +53,17 @@ view NumbersDialog(dataset: Dataset, on.close) {
       <data_table.Table table={@table} label="Dots" cards={false} style.max-height="50vh">
         view cell(row, field) {
           dot = dataset.dots[row.number - 1]
+          (x, y) = dot_texts(dot, dataset.scales, FileDecimals.of_grid(dataset.scales))
           match field {
-            "x" => "{dataset.scales.x.coordinate_text(dot.x)}"
-            "y" => "{dataset.scales.y.coordinate_text(dot.y)}"
+            "x" => "{x}"
+            "y" => "{y}"
             else => "{row.number}"
           }
         }
       </data_table.Table>
       <div class="row">
         <button class="end" on.click={on.close()}>"Close"</button>
-        <button
-          class="primary"
-          autofocus
-          on.click={Files.download(File([csv_of(dataset)], "dots.csv"))}
-        >
+        <button class="primary" autofocus on.click={download_dots(dataset)}>
           <Icon name={icons.download}/>"Download CSV"
         </button>
       </div>

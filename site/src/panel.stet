@@ -1,15 +1,15 @@
 // What a class sheet has under each letter. The dots of a hidden panel are private to this file, so
 // the page can't draw what it mustn't show.
-import csv
 import ./cloud { Cloud, holds_still }
-import ./file_decimals { FileDecimals, are_exact, text_with }
 import ./figures { Figures, are_figures_of }
+import ./file_decimals { FileDecimals, are_exact }
 import ./fit { Fit, Verdict }
 import ./handout { Handout }
 import ./lineup { Entry, Lineup, Place }
 import ./picture { Picture }
 import ./plane { points_of, reach_for, usual_reach }
 import ./quartiles { Quartiles, are_quartiles_of }
+import ./writing { DotsFile }
 
 // All that tells one panel from another. The original has no verdict.
 pub data Contents { title: Text, verdict: Verdict?, cloud: Cloud, x: Quartiles, y: Quartiles }
@@ -145,21 +145,12 @@ pub fn shared_reach(panels: [Panel]) -> F64 {
   panels.map(panel => reach_for(points_of(panel.cloud))).max() else usual_reach
 }
 
-// The dots of every panel, hidden or not. Only the names need guarding, in case a spreadsheet would
-// run one as a formula.
+// The dots of every panel, hidden or not.
 pub fn csv_of(panels: [Panel], x_name: Str, y_name: Str) -> Text {
-  var heading = csv.Writer.for_people(','), body = csv.Writer.for_programs(',')
-  heading.write_row(["set", x_name, y_name])
+  var file = DotsFile(["set", x_name, y_name])
   for panel in panels {
-    (letter, scales, decimals) = (panel.letter(), panel.cloud.scales, panel.decimals)
-    for dot in panel.cloud.dots {
-      body.write_row([
-        letter,
-        text_with(decimals.x, scales.x, dot.x),
-        text_with(decimals.y, scales.y, dot.y),
-      ])
-    }
+    file.add(panel.cloud.dots, panel.cloud.scales, panel.decimals, letter: panel.letter())
   }
 
-  heading.take_text() + body.take_text()
+  file.text()
 }

@@ -1,3 +1,4 @@
+import csv
 import ./helpers { cloud_of, picture_of }
 
 // These have the same five figures, and other quartiles.

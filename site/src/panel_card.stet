@@ -1,10 +1,10 @@
 // One panel of a class sheet.
 import fields
 import extra/data_table
-import ./dots { Scales, decimal_text }
+import ./dots { Scales }
 import ./panel { Contents, Panel }
 import ./panel_plot { Axes, PanelPlot }
-import ./plot { figure_names }
+import ./writing { decimal_text, named_figures }
 
 const quartile_names: List<Text> = [
   "Least", "Lower quartile", "Median", "Upper quartile", "Greatest",
@@ -29,8 +29,8 @@ pub view PanelCard(panel: Panel, axes: Axes, on.uncover) {
     </header>
     <PanelPlot axes={axes} contents={panel.contents}/>
     <dl class="panel-figures">
-      for i, text in panel.figures.texts(scales) key i {
-        <div><dt>{figure_names[i]}</dt><dd>{text}</dd></div>
+      for figure in named_figures(panel.figures, scales) {
+        <div><dt>{figure.name}</dt><dd>{figure.text}</dd></div>
       }
       <div><dt>"Dots"</dt><dd>{panel.dot_count.with_commas()}</dd></div>
     </dl>

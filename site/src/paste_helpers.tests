@@ -1,12 +1,15 @@
 import ./dataset { Dataset }
+import ./file_decimals { FileDecimals }
 import ./paste_problem { Problem }
 import ./pasting { read_pairs }
+import ./writing { dot_texts }
 
 // The dots that a paste gives, each as Numbers lists it.
 pub fn pairs(text: Str) -> List<Text> fails Problem {
   dataset = read_pairs(text)
   dataset.dots.map(dot => {
-    "{dataset.scales.x.coordinate_text(dot.x)} {dataset.scales.y.coordinate_text(dot.y)}"
+    (x, y) = dot_texts(dot, dataset.scales, FileDecimals.of_grid(dataset.scales))
+    "{x} {y}"
   })
 }
 

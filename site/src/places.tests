@@ -1,10 +1,10 @@
-import ./dots { decimal_text }
 import ./paste_problem { Problem }
 import ./pasting { read_pairs }
+import ./writing { decimal_text, named_figures }
 
 fn figures(text: Str) -> List<Text>? fails Problem {
   cloud = try read_pairs(text).cloud()
-  cloud.figures.texts(cloud.scales)
+  named_figures(cloud.figures, cloud.scales).map(figure => figure.text)
 }
 
 test "the figures have digits to suit the size of the spread" {

@@ -2,7 +2,8 @@
 // and y points up. They follow from the figures, so every arrangement of a cloud shares them.
 import vectors { Vec2, vec2 }
 import ./cloud { Cloud }
-import ./dots { Coordinate, Dot, Scale, decimal_text, fine_grid }
+import ./dots { Coordinate, Dot, Scale, fine_grid }
+import ./writing { decimal_text }
 
 pub type Point = Vec2<F64>
 

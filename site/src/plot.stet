@@ -7,10 +7,7 @@ import ./painter { Painter }
 import ./plane { Plane, Point, points_of, reach_for, usual_reach }
 import ./sketchpad
 import ./studio
-
-pub const figure_names: List<Text> = [
-  "Mean of x", "Mean of y", "Spread of x", "Spread of y", "Correlation",
-]
+import ./writing { named_figures }
 
 live plane = Plane.of(studio.cloud)
 live points = points_of(studio.cloud)
@@ -72,8 +69,8 @@ pub view Plot() {
 
   <section id="stage" class="plot" aria-label="Plot">
     <dl class="figures">
-      for i, text in studio.cloud.figures.texts(studio.cloud.scales) key i {
-        <div><dt>{figure_names[i]}</dt><dd>{text}</dd></div>
+      for figure in named_figures(studio.cloud.figures, studio.cloud.scales) {
+        <div><dt>{figure.name}</dt><dd>{figure.text}</dd></div>
       }
     </dl>
     <div class="sea">

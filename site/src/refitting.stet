@@ -4,8 +4,8 @@
 // another corner, and prefers the moves that bring the fit and the figures back.
 import random
 import ./cloud { Cloud }
-import ./file_decimals { FileDecimals }
 import ./dots { Dot }
+import ./file_decimals { FileDecimals }
 import ./picture { Exhibit }
 import ./plane { Plane, Point }
 import ./search { Search }

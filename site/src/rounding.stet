@@ -4,8 +4,8 @@
 // ways, changing one number's side at a time, and prefers the changes that bring the figures back.
 import random
 import ./cloud { Cloud }
-import ./file_decimals { FileDecimals }
 import ./dots { Coordinate, Dot }
+import ./file_decimals { FileDecimals }
 import ./search { Search, rearranged_with_no_new_half }
 import ./sides { Gaps, share_of_gap }
 

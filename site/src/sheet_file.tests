@@ -1,7 +1,6 @@
 // The file that a tutor hands out, as it's downloaded from the page.
 import test_tabs { BrowserTab, css }
 import vectors { vec2 }
-import ./dots { decimal_text }
 import ./fit { Fit }
 import ./helpers { cloud_of, coaxed, pairs_made_by, test_pairs, whole_pairs }
 import ./page_helpers {
@@ -13,6 +12,7 @@ import ./sheet_helpers {
   download_sheet, draws, expect_rounding, figures_under, headings, in_panel, pairs_in, toggle,
   store_copies, rows_for,
 }
+import ./writing { decimal_text }
 
 with test_tabs
 

@@ -1,7 +1,7 @@
 // The ways to round a number to a file's decimals. It has a side below it and a side above, unless
 // it needs no rounding or one of those is off the grid.
-import ./file_decimals { FileDecimals, last_digit }
 import ./dots { Coordinate, Dot, Scales }
+import ./file_decimals { FileDecimals, last_digit }
 
 // How many grid lines there are between a number's two sides, in each column.
 pub data Gaps { x: Int, y: Int }
