@@ -6,6 +6,7 @@ import ./album
 import ./binder
 import ./controls { CoaxingStep, DrawingStep }
 import ./data_step { DataStep }
+import ./draft
 import ./gallery { Gallery }
 import ./lesson { Lesson }
 import ./library
@@ -36,7 +37,7 @@ view Page() {
         studio.undo()
       }
     }
-    on.paste={if not (event.in_text_field or sheet.is_open) { data_step.take_paste(event) }}
+    on.paste={if not (event.in_text_field or sheet.is_open) { draft.take_paste(event) }}
   >
     <header class="masthead">
       <h1>"Same Statistics, " <em>"Different Dolphin"</em></h1>

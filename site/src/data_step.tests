@@ -24,30 +24,6 @@ test "pasted pairs are plotted with their figures, and are still there after a r
   for (x, y) in [(-1.0, 1.0), (0.0, -1.0), (1.0, 0.0)] { expect color_at(tab, x, y) == dot_green }
 }
 
-test "a mistake is pointed out, and the draft survives closing the dialog" {
-  tab = open_page()
-  tab.paste(css("h1"), "1,2\n3,four\n5,6")
-  expect tab.texts(css(".reading")) == ["On line 2, “four” isn’t a number."]
-  expect tab.is_disabled("Plot them")
-  tab.press("escape")
-  tab.click("Paste your own")
-  expect tab.value("Pairs") == "1,2\n3,four\n5,6"
-}
-
-test "pairs that are half typed outlast a reload, until they're plotted" {
-  tab = open_page()
-  tab.click("Paste your own")
-  tab.type("Pairs", "1,2\n3,4")
-  tab.reload()
-  tab.click("Paste your own")
-  expect tab.value("Pairs") == "1,2\n3,4"
-  tab.type("Pairs", three_pairs)
-  tab.click("Plot them")
-  tab.reload()
-  tab.click("Paste your own")
-  expect tab.value("Pairs") == ""
-}
-
 test "pasted pairs are plotted even if they can't be saved" {
   tab = open_page()
   tab.set_storage_full(true)
@@ -179,19 +155,6 @@ test "data in other units has a gallery of its own, though it has the same digit
   expect tile_titles(tab) == ["Original", "Star"]
 }
 
-test "a column that varies too little is told from one that doesn't vary" {
-  (pairs, message) = each(
-    (
-      "1700000000.001,1\n1700000000.002,2\n1700000000.004,5",
-      "The numbers for x differ too little for the digits that are kept. Try taking the same amount off each, or smaller units.",
-    ),
-    ("7,1\n7,2\n7,5", "Both columns have to vary, or there’s no correlation to hold still."),
-  )
-  tab = open_page()
-  tab.paste(css("h1"), pairs)
-  expect tab.texts(css(".reading")) == [message] and tab.is_disabled("Plot them")
-}
-
 test "sets that would have the same entry in the list are numbered, there alone" {
   set_time_limit(2m)
   tab = open_page()
@@ -207,33 +170,6 @@ test "sets that would have the same entry in the list are numbered, there alone"
     expect tab.texts(css(".class-sheet h2")) == ["y by x"]
     tab.click("Close")
   }
-}
-
-test "rows that are typed under a spreadsheet's heading are plotted" {
-  tab = open_page()
-  tab.paste(css("h1"), "Town\tPay\n" + each("1,500\n2,400\n3,100", "1 500\n2\t400\n3\t100"))
-  expect tab.texts(css(".reading")) == ["Found 3 pairs: Pay by Town."]
-  tab.click("Plot them")
-  expect shown_figures(tab) == ["2.00", "333.33", "1.00", "208.17", "-0.961"]
-}
-
-test "each refusal has its own words, and leaves nothing to plot" {
-  (pairs, message) = each(
-    ("1,2\n3,4", "It takes at least 3 pairs, and this has 2."),
-    ("1,2\n3,5\n".repeat(1_000) + "4,4", "There’s room for 2,000 pairs, and this has 2,001."),
-    ("1,2\n3,4\n5,1000000000000", "Line 3 has a number of a trillion or more. Try larger units."),
-    (
-      "1,2\n3,4,5\n6,7",
-      "Line 2 should have just two numbers, like 3.5, 72. Separate each pair in the same way.",
-    ),
-    (
-      "1.200;3,5\n1.500;2,5\n950;7",
-      "On line 1, “1.200” could be read in two ways. Write all decimals with the same mark, and thousands with none.",
-    ),
-  )
-  tab = open_page()
-  tab.paste(css("h1"), pairs)
-  expect tab.texts(css(".reading")) == [message] and tab.is_disabled("Plot them")
 }
 
 test "a set is only forgotten after a yes, and those after it are then numbered afresh" {
